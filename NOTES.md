@@ -1,0 +1,18 @@
+# Notes
+
+## Open questions
+- SPEC.md doesn't say when two values are "the same". Here, entries are the same if their keys and values are encoded as the same bytes, since that's all that a digest can see. So 0.0 and -0.0 differ, and a NaN is the same as a NaN.
+- "Persistent" is taken to mean that old versions stay usable and share memory with new ones. Nothing is saved to disk.
+
+## Rules that must always hold
+1. Two maps with the same entries and settings have the same chunks and root digest, however they were edited.
+2. I get back what I last put under a key, until I remove it, and an edit touches no other key.
+3. Editing a map never changes a copy that I kept.
+4. A scan gives exactly the entries in its range, in order.
+5. A diff lists exactly the entries that differ in its range, and applying a full diff to the old map gives the new one.
+6. A merge loses nobody's edit: it keeps what only one side changed, and asks me about each key that the two changed differently.
+7. An edit takes logarithmic time, and a diff about that for each change, however large the map is.
+
+Rules 5 and 6 need a collision-resistant hash, and rule 7 a well-spread one.
+
+## Other rules
