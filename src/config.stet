@@ -1,0 +1,77 @@
+// What a user brings to a map: an ordering, a hash, and the bytes that stand for keys and values.
+
+import bytes { Anywhere, Bytes }
+import sha256
+import splitmix
+
+pub type Digest = [u8; 32]
+
+// With one part to a chunk, no level of the tree would be narrower than the one below it.
+pub type ChunkSize = Int where it >= 2
+
+pub const default_chunk_size = 16
+
+pub data Config<K, V> {
+  // A strict order, as `<` is. If neither of two keys is before the other, they're the same key.
+  is_before: fn(K, K) -> Bool,
+
+  // These have to give the same bytes for the same key or value, and other bytes for any other.
+  encode_key: fn(K) -> List<u8>,
+  encode_value: fn(V) -> List<u8>,
+
+  // Diffs and merges trust equal digests, so they need this to resist collisions.
+  hash: fn([u8]) -> Digest = sha256_of,
+
+  // The average number of entries in a leaf, and of children in a branch.
+  chunk_size: ChunkSize = default_chunk_size,
+}
+
+// Orders keys by `<`, and hashes Stet's binary format with SHA-256.
+// Careful: that format writes a Map or a Set in the order that it was filled, so a value that holds
+// one needs an `encode_value` that sorts it.
+pub fn Config.standard<K: Ordered + Bytes<Anywhere>, V: Bytes<Anywhere>>() -> Config<K, V> {
+  Config { is_before: is_less, encode_key: bytes.encode, encode_value: bytes.encode }
+}
+
+fn is_less<K: Ordered>(a: K, b: K) -> Bool { a < b }
+
+fn sha256_of(message: [u8]) -> Digest { sha256.sha256(message) }
+
+// Each message that's hashed starts with its kind's tag, so no entry can pass for a chunk.
+pub table Kind | tag: u8 {
+  key          | 0
+  entry        | 1
+  leaf         | 2
+  branch       | 3
+}
+
+// Returns the digest of an entry, given its encoded key and value.
+internal fn Config.entry_digest(self, key: [u8], value: [u8]) -> Digest {
+  // The key's size tells ("ab", "c") from ("a", "bc").
+  @hash(concat([[Kind.entry.tag], u64(key.size).le_bytes(), key, value]))
+}
+
+// The boundary rule. Returns the number of levels, from the leaves up, at which a chunk ends after
+// this encoded key. The value has no say, so changing one never reshapes the tree.
+internal fn Config.rank(self, key: [u8]) -> Size {
+  digest = @hash(concat([[Kind.key.tag], key]))
+
+  // Every byte counts, so a shorter hash works however it's padded.
+  var number: u64 = 0
+  for at in 0..digest.size by 8 { number = splitmix.mix(number ^ digest.load_le64(at)) }
+  trailing_top_digits(number, @chunk_size)
+}
+
+// Counts the trailing nines of a number, or their like in another base. One number in `base` has at
+// least one, one in `base` of those has two, and so on.
+fn trailing_top_digits(number: u64, base: ChunkSize) -> Size {
+  var rest = number, count: Size = 0
+  while rest % u64(base) == base - 1 {
+    decreases rest
+
+    rest /= u64(base)
+    count += 1
+  }
+
+  count
+}
