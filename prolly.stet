@@ -19,10 +19,25 @@ pub type ProllyMap<K: Copy + Owned, V: Copy + Owned> {
   root: Chunk<K, V>,
 }
 
+// `==` compares configs and entries in full, and trusts no digest.
+ProllyMap is Equal
+
 pub fn ProllyMap.new(take config: Config<K, V>) -> ProllyMap<K, V> {
   var root = Chunk<K, V>.empty()
   digest = root.rehash(config)
   ProllyMap { digest, size: 0, config, root }
+}
+
+// Makes a map of these keys and values, which may be in any order. The last value for a key wins.
+// This hashes each chunk once, so it's faster than a `put` for each.
+pub fn ProllyMap.of_pairs(take config: Config<K, V>, pairs: [(K, V)]) -> ProllyMap<K, V> {
+  var map = ProllyMap.new(config)
+  for (key, value) in pairs {
+    _ = map.put_unhashed(Item.new(Entry { key, value }, map.config))
+  }
+
+  map.rehash()
+  map
 }
 
 pub fn ProllyMap.is_empty(self) -> Bool { @size == 0 }
@@ -34,3 +49,61 @@ pub fn ProllyMap.get(self, key: K) -> read V? {
 }
 
 pub fn ProllyMap.has(self, key: K) -> Bool { @root.find(key, @config) is not none }
+
+// Sets a key's value, and returns the value that it had. If the ordering ties `key` with a key in
+// the map, as it might "Tea" with "tea", then `key` replaces that too.
+pub fn ProllyMap.put(edit self, take key: K, take value: V) -> ignorable V? {
+  replaced = @put_unhashed(Item.new(Entry { key, value }, @config))
+  @rehash()
+  (try replaced).into_value()
+}
+
+// Removes a key, and returns the value that it had.
+pub fn ProllyMap.remove(edit self, key: K) -> ignorable V? {
+  removed = try @remove_unhashed(key)
+  @rehash()
+  removed.into_value()
+}
+
+// These two leave the digests out of date until the next `rehash`.
+fn ProllyMap.put_unhashed(edit self, item: Item<K, V>) -> Item<K, V>? {
+  // A key that's spelled another way may have another rank, so the old item's cuts go too.
+  replaced = @remove_unhashed(item.entry().key)
+  @root.insert(item, @config)
+  @size += 1
+  replaced
+}
+
+fn ProllyMap.remove_unhashed(edit self, key: K) -> Item<K, V>? {
+  item: Item<K, V> = try @root.find(key, @config)
+  @root.remove(key, @config)
+  @size -= 1
+  item
+}
+
+fn ProllyMap.rehash(edit self) { @digest = @root.rehash(@config) }
+
+// A leaf is at level 0, and its size counts its entries. A branch's counts its children.
+pub data ChunkInfo { level: Size, size: Size, digest: Digest }
+
+// Describes every chunk, a level at a time from the root down, and in key order within a level.
+pub fn ProllyMap.chunks(self) -> List<ChunkInfo> {
+  var infos = List<ChunkInfo>(), row: List<Chunk<K, V>> = [@root]
+  for level in reverse 0..=@root.level {
+    var below = List<Chunk<K, V>>()
+    for chunk in row {
+      digest = chunk.digest else panic("every edit ends with a rehash")
+      match chunk.body {
+        :leaf(items) => infos.push(ChunkInfo { level, size: items.size, digest })
+        :branch(_, children) => {
+          infos.push(ChunkInfo { level, size: children.size, digest })
+          below.extend(children)
+        }
+      }
+    }
+
+    row = below
+  }
+
+  infos
+}

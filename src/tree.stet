@@ -36,6 +36,9 @@ pub fn Item.new(take entry: Entry<K, V>, config: Config<K, V>) -> Item<K, V> {
 
 pub fn Item.entry(self) -> read Entry<K, V> { @shared }
 
+// This only copies the value if another version of the map still has it.
+pub fn Item.into_value(take self) -> V { @shared.into_owned().value }
+
 pub fn Chunk.empty() -> Chunk<K, V> { Chunk { level: 0, body: :leaf(Frozen.of(List())) } }
 
 // Returns where `key` is or would go among a leaf's items.
@@ -113,6 +116,46 @@ fn Chunk.split_after(edit self, key: K, config: Config<K, V>) -> Chunk<K, V> {
 
 fn split_off<T: Copy + Owned>(edit parts: Frozen<List<T>>, at: Size) -> Frozen<List<T>> {
   Frozen.of(parts.edit_value(list => list.split_off(at)))
+}
+
+// Removes a key from the tree that this is the root of. The key has to be there.
+pub fn Chunk.remove(edit self, key: K, config: Config<K, V>) {
+  @remove_below(key, config)
+  while @body is :branch(_, [only]) { self = copy only }
+}
+
+// Removes a key, and undoes the cuts that it made inside this chunk.
+fn Chunk.remove_below(edit self, key: K, config: Config<K, V>) {
+  @digest = none
+  match edit @body {
+    :leaf(items) => {
+      at = item_index(items, key, config)
+      items.edit_value(list => { _ = list.remove(at) })
+    }
+    :branch(cuts, children) => {
+      at = child_index(cuts, key, config)
+      if at < cuts.size and not config.is_before(key, cuts[at]) {
+        cut = cuts.edit_value(list => list.remove(at))
+        rest = children.edit_value(list => list.remove(at + 1))
+        children.edit_value(list => list[at].join(cut, rest))
+      }
+
+      children.edit_value(list => list[at].remove_below(key, config))
+    }
+  }
+}
+
+// Undoes `rest = split_after(cut)`.
+fn Chunk.join(edit self, cut: K, rest: Chunk<K, V>) {
+  @digest = none
+  @body = match (@body, rest.body) {
+    (:leaf(items), :leaf(later_items)) => :leaf(Frozen.of(items.value + later_items.value))
+    (:branch(cuts, children), :branch(later_cuts, later_children)) => :branch(
+      Frozen.of(cuts.value + [cut] + later_cuts.value),
+      Frozen.of(children.value + later_children.value),
+    )
+    else => panic("a branch's children are all at one level")
+  }
 }
 
 // Fills in the digests that edits have cleared, and returns this chunk's.

@@ -1,0 +1,72 @@
+import prolly { Config, Digest, ProllyMap }
+import ./model { Pair, Setup, Step }
+
+fn expect_agreement(pair: Pair) {
+  expect pair.map.size == pair.model.size and pair.map.is_empty() == pair.model.is_empty()
+  for key in -1..=48 {
+    expect pair.map.get(key) == pair.model.get(key) and pair.map.has(key) == pair.model.has(key)
+  }
+
+  chunks = model.chunks_of(pair.model, pair.map.config)
+  expect pair.map.chunks() == chunks and pair.map.digest == chunks[0].digest
+}
+
+test "every version keeps its entries, in the tree that's built from them alone" (
+  setup: Setup,
+  steps: List<Step>,
+) {
+  var versions: List<Pair> = [Pair.of(setup.config(), [])]
+  for at, step in steps { versions.push(versions[at].after([step])) }
+  for version in versions { expect_agreement(version) }
+}
+
+test "a map that's built at once is the same as one that was edited" (
+  setup: Setup,
+  steps: List<Step>,
+) {
+  pair = Pair.of(setup.config(), steps)
+  stale = pair.model.map((key, _) => (key, -1))
+  built = ProllyMap.of_pairs(setup.config(), stale + pair.model.map((key, value) => (key, value)))
+  expect_agreement(Pair { map: built, model: pair.model })
+  expect built == pair.map
+}
+
+test "each single edit of each map of up to six keys gives the right tree" {
+  config = Setup { salt: u8(each(0..8)), chunk_size: 2 }.config()
+  maps = List.filled_by(64, set => {
+    keys = List.filled_by(6, key => key).filter(key => (set >> key) & 1 == 1)
+    Pair.of(config, keys.map(key => Step.put(key, 0))).map
+  })
+
+  for set, map in maps {
+    for key in 0..6 {
+      var edited = copy map
+      if edited.remove(key) is none { edited.put(key, 0) }
+      expect edited == maps[set ^ (1 << key)]
+    }
+  }
+}
+
+fn constant_hash(_message: [u8], byte: u8) -> Digest { [byte; 32] }
+
+test "a useless hash loses no entry" (byte: u8, steps: List<Step>) {
+  config = Config<Int, Int> { ..Config.standard(), hash: constant_hash(_, byte), chunk_size: 2 }
+  expect_agreement(Pair.of(config, steps))
+}
+
+test "the largest chunk size gives one leaf" {
+  pair =
+    Pair.of(Config<Int, Int> { ..Config.standard(), chunk_size: Int.max_value() }, [:fill(0, 47)])
+  expect_agreement(pair)
+  expect pair.map.chunks().size == 1
+}
+
+test "a key's earlier spellings leave no trace" {
+  upper = List.filled_by(100, n => ("KEY {n}", n))
+  var map = ProllyMap.of_pairs(model.ignoring_case(), List.filled_by(100, n => ("key {n}", n)))
+  for (key, value) in upper { expect map.put(key, value) == value }
+  expect map == ProllyMap.of_pairs(map.config, upper)
+
+  for n in 0..100 { expect map.remove("Key {n}") == n }
+  expect map == ProllyMap.new(map.config)
+}

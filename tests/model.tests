@@ -1,0 +1,111 @@
+// A slow, plain version of the map, for the other tests to compare it with.
+import prolly { ChunkInfo, Config, Digest, Entry, ProllyMap }
+import sha256
+import splitmix
+
+// With so few keys and values, random steps often meet.
+pub type SmallKey = Int where 0 <= it < 48
+pub type SmallValue = Int where 0 <= it < 3
+
+pub type Step =
+  | put(SmallKey, SmallValue)
+  | remove(SmallKey)
+  | fill(SmallKey, SmallKey)
+  | clear(SmallKey, SmallKey)
+
+// Each salt gives the same keys another tree, and small chunks make it a tall one.
+pub type SmallChunk = Int where 2 <= it <= 5
+pub data Setup { salt: u8, chunk_size: SmallChunk }
+
+pub fn Setup.config(self) -> Config<Int, Int> {
+  Config<Int, Int> { ..Config.standard(), hash: salted(_, @salt), chunk_size: @chunk_size }
+}
+
+fn salted(message: [u8], salt: u8) -> Digest { sha256.hmac_bytes([salt], message) }
+
+// A map, and a plain Map that has had the same edits.
+pub data Pair { map: ProllyMap<Int, Int>, model: Map<Int, Int> = Map() }
+
+pub fn Pair.of(config: Config<Int, Int>, steps: [Step]) -> Pair {
+  Pair { map: ProllyMap.new(config) }.after(steps)
+}
+
+pub fn Pair.after(self, steps: [Step]) -> Pair {
+  var pair = self
+  for step in steps {
+    match step {
+      :put(key, value) => pair.put(key, value)
+      :remove(key) => pair.remove(key)
+      :fill(a, b) => for key in min(a, b)..=max(a, b) { pair.put(key, 0) }
+      :clear(a, b) => for key in a..=b { pair.remove(key) }
+    }
+  }
+
+  pair
+}
+
+fn Pair.put(edit self, key: Int, value: Int) {
+  expect @map.put(key, value) == @model.get(key)
+  @model[key] = value
+}
+
+fn Pair.remove(edit self, key: Int) { expect @map.remove(key) == @model.swap_remove(key) }
+
+pub fn entries_of(model: Map<Int, Int>) -> List<Entry<Int, Int>> {
+  model.keys().sorted().map(key => Entry { key, value: model[key] })
+}
+
+// An entry or a chunk, and the rank of the key that ends it.
+data Part { digest: Digest, rank: Int }
+
+// Builds the tree from nothing, by cutting the sorted entries into leaves, the leaves into
+// branches, and so on until one chunk is left.
+pub fn chunks_of(model: Map<Int, Int>, config: Config<Int, Int>) -> List<ChunkInfo> {
+  var parts = entries_of(model).map(entry => part_of(entry, config))
+  var chunks = List<ChunkInfo>(), level = 0
+  loop {
+    var groups: List<List<Part>> = [[]]
+    for each_part in parts {
+      groups[groups.size - 1].push(each_part)
+      if each_part.rank > level { groups.push([]) }
+    }
+
+    parts = groups.map(group => {
+      var message: List<u8> = [if level == 0 { 2 } else { 3 }]
+      for member in group { message.extend(member.digest) }
+      Part { digest: config.hash(message), rank: group.last()?.rank else 0 }
+    })
+
+    row = List.filled_by(groups.size, i => ChunkInfo {
+      level,
+      size: groups[i].size,
+      digest: parts[i].digest,
+    })
+
+    chunks = row + chunks
+    if groups.size == 1 { return chunks }
+    level += 1
+  }
+}
+
+fn part_of(entry: Entry<Int, Int>, config: Config<Int, Int>) -> Part {
+  key = config.encode_key(entry.key)
+  key_digest = config.hash(concat([[0], key]))
+  var number: u64 = 0, rank = 0
+  for word in key_digest.chunks(8) { number = splitmix.mix(number ^ word.load_le64(0)) }
+  var next = i128(number) + 1
+  while next % config.chunk_size == 0 {
+    next /= config.chunk_size
+    rank += 1
+  }
+
+  message = concat([[1], u64(key.size).le_bytes(), key, config.encode_value(entry.value)])
+  Part { digest: config.hash(message), rank }
+}
+
+// A config in which "Tea" and "tea" are the same key.
+pub fn ignoring_case() -> Config<Text, Int> {
+  Config<Text, Int> { ..Config.standard(), is_before: is_before_in_lower_case, chunk_size: 2 }
+}
+
+fn is_before_in_lower_case(a: Text, b: Text) -> Bool { a.lower_ascii() < b.lower_ascii() }
