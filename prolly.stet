@@ -4,11 +4,16 @@ pub module
 
 import ./src/config as configs
 import ./src/tree { Chunk, Item }
+import ./src/walk
 
 pub type Config<K, V> = configs.Config<K, V>
 pub type ChunkSize = configs.ChunkSize
 pub type Digest = configs.Digest
 pub type Entry<K: Copy + Owned, V: Copy + Owned> = tree.Entry<K, V>
+pub type Bound<K: Copy + Owned> = walk.Bound<K>
+pub type KeyRange<K: Copy + Owned> = walk.KeyRange<K>
+pub type Direction = walk.Direction
+pub type Scan<K: Copy + Owned, V: Copy + Owned> = walk.Scan<K, V>
 
 // Copying a map takes constant time, and the copies share every chunk that neither has changed.
 pub type ProllyMap<K: Copy + Owned, V: Copy + Owned> {
@@ -49,6 +54,16 @@ pub fn ProllyMap.get(self, key: K) -> read V? {
 }
 
 pub fn ProllyMap.has(self, key: K) -> Bool { @root.find(key, @config) is not none }
+
+// Returns an iterator over the entries in a range, without copying them. To edit a map as you go,
+// scan a copy of it.
+pub fn ProllyMap.scan(
+  self,
+  take range: KeyRange<K> = KeyRange {},
+  direction: Direction = :ascending,
+) -> Scan<K, V> {
+  walk.start(@root, @config, range, direction)
+}
 
 // Sets a key's value, and returns the value that it had. If the ordering ties `key` with a key in
 // the map, as it might "Tea" with "tea", then `key` replaces that too.

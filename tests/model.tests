@@ -1,5 +1,5 @@
 // A slow, plain version of the map, for the other tests to compare it with.
-import prolly { ChunkInfo, Config, Digest, Entry, ProllyMap }
+import prolly { ChunkInfo, Config, Digest, Bound, Entry, KeyRange, ProllyMap }
 import sha256
 import splitmix
 
@@ -53,6 +53,37 @@ fn Pair.remove(edit self, key: Int) { expect @map.remove(key) == @model.swap_rem
 
 pub fn entries_of(model: Map<Int, Int>) -> List<Entry<Int, Int>> {
   model.keys().sorted().map(key => Entry { key, value: model[key] })
+}
+
+pub type Edge = open | including(SmallKey) | excluding(SmallKey)
+pub data SmallRange { low: Edge, high: Edge }
+
+pub fn SmallRange.keys(self) -> KeyRange<Int> {
+  KeyRange { low: @low.bound(), high: @high.bound() }
+}
+
+fn Edge.bound(self) -> Bound<Int> {
+  match self {
+    :open => :unbounded
+    :including(key) => :including(key)
+    :excluding(key) => :excluding(key)
+  }
+}
+
+pub fn SmallRange.has(self, key: Int) -> Bool {
+  least = match @low {
+    :open => key
+    :including(low) => low
+    :excluding(low) => low + 1
+  }
+
+  most = match @high {
+    :open => key
+    :including(high) => high
+    :excluding(high) => high - 1
+  }
+
+  least <= key <= most
 }
 
 // An entry or a chunk, and the rank of the key that ends it.

@@ -1,0 +1,95 @@
+// Goes through the part of a tree that's in a range of keys.
+
+import ./config { Config }
+import ./tree { Chunk, Entry, Item }
+
+pub type Bound<K: Copy + Owned> = unbounded | including(K) | excluding(K)
+
+// `low` and `high` go by the map's ordering. If `high` is before `low`, the range is empty.
+pub data KeyRange<K: Copy + Owned> { low: Bound<K> = :unbounded, high: Bound<K> = :unbounded }
+
+// The keys from `low` up to `high`, with `low` and without `high`.
+pub fn KeyRange.half_open(take low: K, take high: K) -> KeyRange<K> {
+  KeyRange { low: :including(low), high: :excluding(high) }
+}
+
+fn KeyRange.starts_after<K, V>(self, key: K, config: Config<K, V>) -> Bool {
+  match @low {
+    :unbounded => false
+    :including(low) => config.is_before(key, low)
+    :excluding(low) => not config.is_before(low, key)
+  }
+}
+
+fn KeyRange.ends_before<K, V>(self, key: K, config: Config<K, V>) -> Bool {
+  match @high {
+    :unbounded => false
+    :including(high) => config.is_before(high, key)
+    :excluding(high) => not config.is_before(key, high)
+  }
+}
+
+pub type Direction = ascending | descending
+
+// An iterator over the entries in a range. It borrows the map, and only opens a chunk on reaching
+// it.
+pub type Scan<K: Copy + Owned, V: Copy + Owned> {
+  config: read Config<K, V>,
+  range: KeyRange<K>,
+  direction: Direction,
+
+  // What's left is the rest of the open leaf, and then the unopened chunks, from the last one back.
+  items: [Item<K, V>],
+  unopened: List<read Chunk<K, V>>,
+}
+
+pub fn start<K: Copy + Owned, V: Copy + Owned>(
+  root: Chunk<K, V>,
+  config: Config<K, V>,
+  take range: KeyRange<K>,
+  direction: Direction,
+) -> Scan<K, V> {
+  Scan { config, range, direction, items: [], unopened: [root] }
+}
+
+pub Scan<K, V> is Iterator {
+  fn next(edit self) -> read Entry<K, V>? {
+    while @next_chunk() is not none { @open_chunk() }
+    (try @pop_item()).entry()
+  }
+}
+
+// Returns none if a chunk comes next, or nothing does.
+internal fn Scan.pop_item(edit self) -> read Item<K, V>? {
+  items = @items
+  if items.is_empty() { return none }
+  last = items.size - 1
+  @items = if @direction is :ascending { items[1..] } else { items[..last] }
+  items[if @direction is :ascending { 0 } else { last }]
+}
+
+// Returns none if an item comes next, or nothing does.
+internal fn Scan.next_chunk(self) -> read Chunk<K, V>? {
+  if @items.is_empty() { @unopened.last() } else { none }
+}
+
+// Replaces the next chunk with those of its parts that may be in the range.
+internal fn Scan.open_chunk(edit self) {
+  chunk = @unopened.pop() else panic("a chunk comes next")
+  match chunk.body {
+    :leaf(items) => {
+      first = items.partition_point(item => @range.starts_after(item.entry().key, @config))
+      rest = items[first..]
+      @items =
+        rest[..rest.partition_point(item => not @range.ends_before(item.entry().key, @config))]
+    }
+    :branch(cuts, children) => {
+      first = cuts.partition_point(cut => @range.starts_after(cut, @config))
+      last = cuts.partition_point(cut => not @range.ends_before(cut, @config))
+      match @direction {
+        :ascending => for at in reverse first..=last { @unopened.push(children[at]) }
+        :descending => for at in first..=last { @unopened.push(children[at]) }
+      }
+    }
+  }
+}
