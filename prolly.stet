@@ -2,6 +2,7 @@
 
 pub module
 
+import ./src/diffs
 import ./src/config as configs
 import ./src/tree { Chunk, Item }
 import ./src/walk
@@ -14,6 +15,8 @@ pub type Bound<K: Copy + Owned> = walk.Bound<K>
 pub type KeyRange<K: Copy + Owned> = walk.KeyRange<K>
 pub type Direction = walk.Direction
 pub type Scan<K: Copy + Owned, V: Copy + Owned> = walk.Scan<K, V>
+pub type Change<K: Copy + Owned, V: Copy + Owned> = diffs.Change<K, V>
+pub type Diff<K: Copy + Owned, V: Copy + Owned> = diffs.Diff<K, V>
 
 // Copying a map takes constant time, and the copies share every chunk that neither has changed.
 pub type ProllyMap<K: Copy + Owned, V: Copy + Owned> {
@@ -78,6 +81,57 @@ pub fn ProllyMap.remove(edit self, key: K) -> ignorable V? {
   removed = try @remove_unhashed(key)
   @rehash()
   removed.into_value()
+}
+
+// Maps with different configs have digests, and perhaps orders, that can't be compared.
+pub data DifferentConfigs {}
+
+DifferentConfigs is Shown {
+  fn text(self) -> LogLine {
+    "the maps have different orderings, encodings, hashes or chunk sizes"
+  }
+}
+
+// Returns an iterator over the changes that turn this map into `newer`, within a range of keys.
+pub fn ProllyMap.diff(
+  self,
+  newer: ProllyMap<K, V>,
+  take range: KeyRange<K> = KeyRange {},
+) -> Diff<K, V> fails DifferentConfigs {
+  if @config != newer.config { fail DifferentConfigs {} }
+  diffs.between(@scan(range), newer.scan(range), @config)
+}
+
+// The change at this position in a list doesn't start from what the map has for its key.
+pub data Mismatch { index: Size }
+
+Mismatch is Shown {
+  fn text(self) -> LogLine {
+    "change {@index} doesn't start from what the map has for its key"
+  }
+}
+
+// Makes each change in turn. If one would overwrite or remove anything but the entry that it names,
+// or that entry is missing, this fails and leaves the map as it was.
+pub fn ProllyMap.apply(edit self, changes: [Change<K, V>]) fails Mismatch {
+  var edited = copy self
+  for index, change in changes {
+    found = match change.after() {
+      some(entry) => edited.put_unhashed(Item.new(entry, @config))
+      none => edited.remove_unhashed(change.key())
+    }
+
+    is_expected = match (found, change.before()) {
+      (some(item), some(entry)) => item.holds(entry, @config)
+      (none, none) => true
+      else => false
+    }
+
+    if not is_expected { fail Mismatch { index } }
+  }
+
+  edited.rehash()
+  self = edited
 }
 
 // These two leave the digests out of date until the next `rehash`.

@@ -36,6 +36,12 @@ pub fn Item.new(take entry: Entry<K, V>, config: Config<K, V>) -> Item<K, V> {
 
 pub fn Item.entry(self) -> read Entry<K, V> { @shared }
 
+// Whether this item's key and value are encoded as the same bytes as those of `entry`.
+pub fn Item.holds(self, entry: Entry<K, V>, config: Config<K, V>) -> Bool {
+  config.encode_key(@entry().key) == config.encode_key(entry.key)
+    and config.encode_value(@entry().value) == config.encode_value(entry.value)
+}
+
 // This only copies the value if another version of the map still has it.
 pub fn Item.into_value(take self) -> V { @shared.into_owned().value }
 

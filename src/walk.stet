@@ -60,6 +60,11 @@ pub Scan<K, V> is Iterator {
 }
 
 // Returns none if a chunk comes next, or nothing does.
+internal fn Scan.next_item(self) -> read Item<K, V>? {
+  if @direction is :ascending { @items.first() } else { @items.last() }
+}
+
+// Returns what `next_item` would, and moves past it.
 internal fn Scan.pop_item(edit self) -> read Item<K, V>? {
   items = @items
   if items.is_empty() { return none }
@@ -72,6 +77,8 @@ internal fn Scan.pop_item(edit self) -> read Item<K, V>? {
 internal fn Scan.next_chunk(self) -> read Chunk<K, V>? {
   if @items.is_empty() { @unopened.last() } else { none }
 }
+
+internal fn Scan.skip_chunk(edit self) { _ = @unopened.pop() }
 
 // Replaces the next chunk with those of its parts that may be in the range.
 internal fn Scan.open_chunk(edit self) {

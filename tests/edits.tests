@@ -33,11 +33,7 @@ test "a map that's built at once is the same as one that was edited" (
 
 test "each single edit of each map of up to six keys gives the right tree" {
   config = Setup { salt: u8(each(0..8)), chunk_size: 2 }.config()
-  maps = List.filled_by(64, set => {
-    keys = List.filled_by(6, key => key).filter(key => (set >> key) & 1 == 1)
-    Pair.of(config, keys.map(key => Step.put(key, 0))).map
-  })
-
+  maps = model.subsets(config, 6).map(pair => pair.map)
   for set, map in maps {
     for key in 0..6 {
       var edited = copy map

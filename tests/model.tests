@@ -51,6 +51,14 @@ fn Pair.put(edit self, key: Int, value: Int) {
 
 fn Pair.remove(edit self, key: Int) { expect @map.remove(key) == @model.swap_remove(key) }
 
+// A map for each set of the first `count` keys. The bits of its position say which keys it has.
+pub fn subsets(config: Config<Int, Int>, count: Size) -> List<Pair> {
+  List.filled_by(1 << count, set => {
+    keys = List.filled_by(count, key => key).filter(key => (set >> key) & 1 == 1)
+    Pair.of(config, keys.map(key => Step.put(key, 0)))
+  })
+}
+
 pub fn entries_of(model: Map<Int, Int>) -> List<Entry<Int, Int>> {
   model.keys().sorted().map(key => Entry { key, value: model[key] })
 }

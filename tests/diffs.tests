@@ -1,0 +1,101 @@
+import prolly { Change, Config, DifferentConfigs, Entry, Mismatch, ProllyMap }
+import ./model { Pair, Setup, SmallRange, Step }
+
+fn plain_diff(older: Map<Int, Int>, newer: Map<Int, Int>) -> List<Change<Int, Int>> {
+  var changes = List<Change<Int, Int>>()
+  for key in Set.of(older.keys() + newer.keys()).keys().sorted() {
+    match (older.get(key), newer.get(key)) {
+      (none, some(value)) => changes.push(:added(Entry { key, value }))
+      (some(value), none) => changes.push(:removed(Entry { key, value }))
+      (some(a), some(b)) if a != b =>
+        changes.push(:updated(Entry { key, value: a }, Entry { key, value: b }))
+      else => {}
+    }
+  }
+
+  changes
+}
+
+fn expect_diffs(older: Pair, newer: Pair, range: SmallRange) {
+  expected = plain_diff(older.model, newer.model)
+  expect older.map.diff(newer.map, range.keys()).list()
+    == expected.filter(change => range.has(change.key()))
+
+  changes = older.map.diff(newer.map).list()
+  expect changes == expected
+  var patched = copy older.map
+  patched.apply(changes)
+  expect patched == newer.map
+}
+
+test "a diff agrees with comparing each entry, and turns the old map into the new" (
+  setup: Setup,
+  first: List<Step>,
+  second: List<Step>,
+  range: SmallRange,
+) {
+  older = Pair.of(setup.config(), first)
+  for newer in [older.after(second), Pair.of(setup.config(), second)] {
+    expect_diffs(older, newer, range)
+    expect_diffs(newer, older, range)
+  }
+}
+
+test "the diff is right between any two maps of up to five keys" {
+  config = Setup { salt: u8(each(0..6)), chunk_size: 2 }.config()
+  pairs = model.subsets(config, 5)
+  for older in pairs {
+    for newer in pairs {
+      expect_diffs(older, newer, SmallRange { low: :excluding(0), high: :including(3) })
+    }
+  }
+}
+
+fn entry(key: Str, value: Int) -> Entry<Text, Int> { Entry { key, value } }
+
+test "a diff that doesn't fit changes nothing" {
+  original = ProllyMap.of_pairs(model.ignoring_case(), [("tea", 1)])
+  misfits: List<Change<Text, Int>> = [
+    :added(entry("tea", 1)),
+    :added(entry("jam", 5)),
+    :removed(entry("tea", 2)),
+    :removed(entry("Tea", 1)),
+    :removed(entry("egg", 1)),
+    :updated(entry("tea", 2), entry("tea", 3)),
+    :updated(entry("egg", 1), entry("egg", 2)),
+    :updated(entry("tea", 1), entry("egg", 1)),
+    :updated(entry("egg", 1), entry("tea", 2)),
+  ]
+
+  for misfit in misfits {
+    var map = copy original
+    expect map.apply([:added(entry("jam", 5)), misfit]) fails Mismatch { index: 1 }
+    expect map == original
+  }
+}
+
+test "a key's new spelling is a change" {
+  var map = ProllyMap.of_pairs(model.ignoring_case(), [("tea", 1)])
+  newer = ProllyMap.of_pairs(map.config, [("Tea", 1)])
+  changes = map.diff(newer).list()
+  expect changes == [:updated(entry("tea", 1), entry("Tea", 1))]
+  map.apply(changes)
+  expect map == newer
+}
+
+test "values are compared by their bytes" {
+  config = Config<Int, F64>.standard()
+  nan = 0.0 / 0.0
+  var map = ProllyMap.of_pairs(config, [(1, nan), (2, 0.0), (3, nan)])
+  newer = ProllyMap.of_pairs(config, [(1, nan), (2, -0.0)])
+  changes = map.diff(newer).list()
+  expect changes.map(change => change.key()) == [2, 3]
+  map.apply(changes)
+  expect map.digest == newer.digest
+}
+
+test "maps with different configs aren't compared" {
+  map = ProllyMap.new(Setup { salt: 0, chunk_size: 2 }.config())
+  other = each(Setup { salt: 1, chunk_size: 2 }, Setup { salt: 0, chunk_size: 3 })
+  expect map.diff(ProllyMap.new(other.config())) fails DifferentConfigs {}
+}
