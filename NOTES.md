@@ -17,3 +17,4 @@ Rules 5 and 6 need a collision-resistant hash, and rule 7 a well-spread one.
 
 ## Other rules
 - If the ordering ties two keys, such as "Tea" and "tea", they are one key, and `put` keeps the newer spelling. The spelling is part of the contents, so it shows in digests and diffs.
+- The entry that settles a conflict has our spelling of its key, or theirs if we removed it.

@@ -4,6 +4,7 @@ pub module
 
 import ./src/diffs
 import ./src/config as configs
+import ./src/merges
 import ./src/tree { Chunk, Item }
 import ./src/walk
 
@@ -17,6 +18,7 @@ pub type Direction = walk.Direction
 pub type Scan<K: Copy + Owned, V: Copy + Owned> = walk.Scan<K, V>
 pub type Change<K: Copy + Owned, V: Copy + Owned> = diffs.Change<K, V>
 pub type Diff<K: Copy + Owned, V: Copy + Owned> = diffs.Diff<K, V>
+pub type Conflict<K: Copy + Owned, V: Copy + Owned> = merges.Conflict<K, V>
 
 // Copying a map takes constant time, and the copies share every chunk that neither has changed.
 pub type ProllyMap<K: Copy + Owned, V: Copy + Owned> {
@@ -132,6 +134,36 @@ pub fn ProllyMap.apply(edit self, changes: [Change<K, V>]) fails Mismatch {
 
   edited.rehash()
   self = edited
+}
+
+// Combines the edits that `ours` and `theirs` have each made since `base`. For each key that they
+// changed differently, in key order, `resolve` returns the value to keep, or none to remove the
+// key. If it fails, so does the merge.
+pub fn merge<K: Copy + Owned, V: Copy + Owned, E>(
+  base: ProllyMap<K, V>,
+  ours: ProllyMap<K, V>,
+  theirs: ProllyMap<K, V>,
+  resolve: fn(Conflict<K, V>) -> V? fails E,
+) -> ProllyMap<K, V> fails DifferentConfigs | E {
+  // The side with fewer changes is replayed on the other, whose chunks are kept without being read.
+  replays_ours = diffs.is_shorter(base.diff(ours), base.diff(theirs))
+  (kept, replayed) = if replays_ours { (theirs, ours) } else { (ours, theirs) }
+  var merged = copy kept, changes = base.diff(replayed)
+  while diffs.next_items(edit changes) is some((before, after)) {
+    key = (after else before else panic("a change has an item")).entry().key
+    other = kept.root.find(key, base.config)
+    (our_item, their_item) = if replays_ours { (after, other) } else { (other, after) }
+    settled = merges.settle(before, our_item, their_item, base.config, resolve)
+    if settled?.digest == other?.digest { continue }
+
+    _ = match settled {
+      some(item) => merged.put_unhashed(item)
+      none => merged.remove_unhashed(key)
+    }
+  }
+
+  merged.rehash()
+  merged
 }
 
 // These two leave the digests out of date until the next `rehash`.

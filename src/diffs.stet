@@ -49,8 +49,8 @@ pub fn between<K: Copy + Owned, V: Copy + Owned>(
 
 pub Diff<K, V> is Iterator {
   fn next(edit self) -> Change<K, V>? {
-    match @next_items() {
-      (none, none) => none
+    match try next_items(edit self) {
+      (none, none) => panic("a key that differs is on at least one side")
       (none, some(after)) => :added(after.entry())
       (some(before), none) => :removed(before.entry())
       (some(before), some(after)) => :updated(before.entry(), after.entry())
@@ -58,35 +58,43 @@ pub Diff<K, V> is Iterator {
   }
 }
 
-// Returns the old and new items of the next key that differs. Both are none if there's no such key.
-fn Diff.next_items(edit self) -> (read Item<K, V>?, read Item<K, V>?) {
-  loop {
-    @skip_shared_chunks()
-    before = @older.next_item() else return (none, @newer.pop_item())
-    after = @newer.next_item() else return (@older.pop_item(), none)
-    if before.digest != after.digest {
-      if @config.is_before(before.entry().key, after.entry().key) {
-        return (@older.pop_item(), none)
-      }
-
-      if @config.is_before(after.entry().key, before.entry().key) {
-        return (none, @newer.pop_item())
-      }
-
-      return (@older.pop_item(), @newer.pop_item())
-    }
-
-    _ = @older.pop_item()
-    _ = @newer.pop_item()
+// Whether `a` has fewer changes than `b`. This only reads as far as the shorter one goes.
+pub fn is_shorter<K: Copy + Owned, V: Copy + Owned>(
+  take a: Diff<K, V>,
+  take b: Diff<K, V>,
+) -> Bool {
+  while next_items(edit b) is not none {
+    if next_items(edit a) is none { return true }
   }
+
+  false
 }
 
-// Advances until each side is at an item or at its end. The higher chunk is opened first, since the
-// other may be one of its parts.
-fn Diff.skip_shared_chunks(edit self) {
+// Returns the old and new items of the next key that differs. At least one of them is there.
+pub fn next_items<K: Copy + Owned, V: Copy + Owned>(
+  edit diff: Diff<K, V>,
+) -> (read Item<K, V>?, read Item<K, V>?)? {
+  diff.skip_shared()
+  (is_older_next, is_newer_next) = match (diff.older.next_item(), diff.newer.next_item()) {
+    (none, none) => return none
+    (some(_), none) => (true, false)
+    (none, some(_)) => (false, true)
+    (some(a), some(b)) => (
+      not diff.config.is_before(b.entry().key, a.entry().key),
+      not diff.config.is_before(a.entry().key, b.entry().key),
+    )
+  }
+
+  before = if is_older_next { diff.older.pop_item() } else { none }
+  after = if is_newer_next { diff.newer.pop_item() } else { none }
+  (before, after)
+}
+
+// Advances until each side is at its end, or at an item that the other isn't at. The higher chunk
+// is opened first, since the other may be one of its parts.
+fn Diff.skip_shared(edit self) {
   loop {
     match (@older.next_chunk(), @newer.next_chunk()) {
-      (none, none) => return
       (some(a), some(b)) if a.digest == b.digest => {
         @older.skip_chunk()
         @newer.skip_chunk()
@@ -94,6 +102,12 @@ fn Diff.skip_shared_chunks(edit self) {
       (some(a), some(b)) if a.level < b.level => @newer.open_chunk()
       (some(_), _) => @older.open_chunk()
       (none, some(_)) => @newer.open_chunk()
+      (none, none) => {
+        item = @older.next_item() else return
+        if @newer.next_item()?.digest != item.digest { return }
+        _ = @older.pop_item()
+        _ = @newer.pop_item()
+      }
     }
   }
 }

@@ -1,0 +1,104 @@
+import prolly { Conflict, DifferentConfigs, ProllyMap }
+import ./model { Pair, Setup, Step }
+
+// Gives each kind of answer, and depends on which side is which.
+fn resolve(conflict: Conflict<Int, Int>) -> Int? {
+  match conflict.key % 5 {
+    0 => conflict.ours
+    1 => conflict.theirs
+    2 => conflict.base
+    3 => none
+    else => 100 + 10 * (conflict.ours else 9) + (conflict.theirs else 9)
+  }
+}
+
+fn expect_merge(base: Pair, ours: Pair, theirs: Pair) {
+  var expected = Map<Int, Int>(), conflicts = List<Conflict<Int, Int>>()
+  for key in 0..48 {
+    sides = Conflict<Int, Int> {
+      key,
+      base: base.model.get(key),
+      ours: ours.model.get(key),
+      theirs: theirs.model.get(key),
+    }
+
+    var edits = [sides.ours, sides.theirs].filter(value => value != sides.base)
+    edits.dedup()
+    if edits.size == 2 { conflicts.push(sides) }
+    kept = match edits {
+      [] => sides.base
+      [only] => only
+      else => resolve(sides)
+    }
+
+    if kept is some(value) { expected[key] = value }
+  }
+
+  var asked = List<Conflict<Int, Int>>()
+  merged = prolly.merge(base.map, ours.map, theirs.map, conflict => {
+    asked.push(conflict)
+    resolve(conflict)
+  })
+
+  expect asked == conflicts and merged.size == expected.size
+  expect merged.scan().map(entry => copy entry) == model.entries_of(expected)
+  chunks = model.chunks_of(expected, merged.config)
+  expect merged.chunks() == chunks and merged.digest == chunks[0].digest
+}
+
+test "a merge agrees with merging each entry" (
+  setup: Setup,
+  start: List<Step>,
+  our_steps: List<Step>,
+  their_steps: List<Step>,
+) {
+  base = Pair.of(setup.config(), start)
+  (ours, theirs) = (base.after(our_steps), base.after(their_steps))
+  expect_merge(base, ours, theirs)
+  expect_merge(base, theirs, ours)
+  expect_merge(base, ours, ours.after(their_steps))
+}
+
+test "each mix of edits to one key merges, whichever side changed more" {
+  key = each(0..5)
+  empty = Pair.of(Setup { salt: 0, chunk_size: 2 }.config(), [])
+  steps: List<Step> = [:remove(key), :put(key, 0), :put(key, 1), :put(key, 2)]
+  states = steps.map(step => empty.after([step]))
+  for base in states {
+    for ours in states {
+      for theirs in states {
+        expect_merge(base, ours.after([:fill(10, 14)]), theirs)
+        expect_merge(base, ours, theirs.after([:fill(10, 14)]))
+      }
+    }
+  }
+}
+
+data Unsettled { key: Int }
+
+test "a resolver's failure ends the merge" {
+  base = Pair.of(Setup { salt: 0, chunk_size: 2 }.config(), [:fill(0, 9)])
+  ours = base.after([:put(3, 1), :put(7, 1)]).map
+  theirs = base.after([:clear(2, 8)]).map
+  expect prolly.merge(base.map, ours, theirs, conflict => fail Unsettled {
+    key: conflict.key,
+  }) fails Unsettled { key: 3 }
+}
+
+test "a settled key has our spelling, or theirs if we removed it" {
+  config = model.ignoring_case()
+  base = ProllyMap.of_pairs(config, [("jam", 1), ("tea", 1)])
+  ours = ProllyMap.of_pairs(config, [("Tea", 1)])
+  theirs = ProllyMap.of_pairs(config, [("JAM", 2), ("TEA", 3)])
+  merged = prolly.merge(base, ours, theirs, conflict => conflict.theirs)
+  expect merged == ProllyMap.of_pairs(config, [("JAM", 2), ("Tea", 3)])
+}
+
+test "maps with different configs aren't merged" {
+  odd_one = each(0..3)
+  maps = List.filled_by(
+    3,
+    at => ProllyMap.new(Setup { salt: u8(at == odd_one), chunk_size: 2 }.config()),
+  )
+  expect prolly.merge(maps[0], maps[1], maps[2], resolve) fails DifferentConfigs {}
+}
