@@ -1,0 +1,81 @@
+// Works on file manifests of ten thousand and a million entries, and checks the answers and how the
+// time grows. Work that visited every chunk would take a hundred times as long on the larger one.
+import prolly { Config, KeyRange, ProllyMap }
+
+type Manifest = ProllyMap<Text, Int>
+data Timing { job: Text, best: Duration }
+
+// The larger tree is half as tall again, and no longer fits in the processor's caches.
+const allowed_growth = 15
+const samples = 200
+
+fn path(n: Int) -> Text { "src/module-{n % 1000}/file-{n}.c" }
+
+// Takes the best of several rounds, since a busy machine only ever adds time.
+fn timed<E>(job: Str, work: fn(Int) fails E) -> Timing {
+  rounds = List.filled_by(7, _ => {
+    start = Clock.monotonic()
+    for sample in 0..samples { work(sample) }
+    Clock.monotonic() - start
+  })
+
+  Timing { job, best: rounds.sorted()[0] }
+}
+
+fn check(is_right: Bool, job: Str) {
+  if not is_right { panic("{job} gave a wrong answer") }
+}
+
+fn without(manifest: Manifest, name: Str) -> Manifest {
+  var edited = manifest
+  edited.remove(name)
+  edited
+}
+
+fn measure(size: Size) -> List<Timing> {
+  files = List.filled_by(size, n => (path(n), n))
+  start = Clock.monotonic()
+  base = Manifest.of_pairs(Config.standard(), files)
+  Console.print("built {size} entries in {Clock.monotonic() - start}")
+
+  // This shares no memory with `base`, so only digests can show what the two have in common.
+  twin = Manifest.of_pairs(Config.standard(), files.reversed())
+  check(twin.chunks() == base.chunks() and base.scan().count() == size, "build")
+
+  names = List.filled_by(samples, sample => path(sample * 104_729 % size))
+  shrunk = names.map(name => without(twin, name))
+  var grown = copy base
+  grown.put("README", 0)
+
+  [
+    timed("get", at => check(base.has(names[at]), "get")),
+    timed("put", at => {
+      var edited = copy base
+      edited.put("{names[at]}pp", 0)
+      check(edited.size == size + 1, "put")
+    }),
+    timed("remove", at => check(without(base, names[at]).digest == shrunk[at].digest, "remove")),
+    timed("scan", at => {
+      check(base.scan(KeyRange { low: :including(names[at]) }).first()?.key == names[at], "scan")
+    }),
+    timed("diff", at => check(grown.diff(shrunk[at]).count() == 2, "diff")),
+    timed("merge", at => {
+      merged = prolly.merge(base, grown, shrunk[at], _ => panic("the edits don't conflict"))
+      check(merged.size == size and merged.has("README") and not merged.has(names[at]), "merge")
+    }),
+  ]
+}
+
+fn main() -> u8 {
+  (small, large) = (measure(10_000), measure(1_000_000))
+  var status: u8 = 0
+  for at, timing in large {
+    Console.print("{samples} x {timing.job}: {small[at].best}, then {timing.best}")
+    if timing.best > small[at].best * allowed_growth {
+      Log.line("{timing.job} slows down too much as the map grows")
+      status = 1
+    }
+  }
+
+  status
+}
