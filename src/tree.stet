@@ -154,13 +154,17 @@ fn Chunk.remove_below(edit self, key: K, config: Config<K, V>) {
 // Undoes `rest = split_after(cut)`.
 fn Chunk.join(edit self, cut: K, rest: Chunk<K, V>) {
   @digest = none
-  @body = match (@body, rest.body) {
-    (:leaf(items), :leaf(later_items)) => :leaf(Frozen.of(items.value + later_items.value))
-    (:branch(cuts, children), :branch(later_cuts, later_children)) => :branch(
-      Frozen.of(cuts.value + [cut] + later_cuts.value),
-      Frozen.of(children.value + later_children.value),
-    )
-    else => panic("a branch's children are all at one level")
+  match edit @body {
+    :leaf(items) => {
+      :leaf(later_items) = rest.body else panic("a leaf's sibling is a leaf")
+      items.edit_value(list => list.extend(later_items))
+    }
+    :branch(cuts, children) => {
+      :branch(later_cuts, later_children) = rest.body else panic("a branch's sibling is a branch")
+      cuts.edit_value(list => list.push(cut))
+      cuts.edit_value(list => list.extend(later_cuts))
+      children.edit_value(list => list.extend(later_children))
+    }
   }
 }
 
