@@ -28,11 +28,40 @@ pub type ProllyMap<K: Copy + Owned, V: Copy + Owned> {
   pub readonly config: Config<K, V>,
   root: Chunk<K, V>,
 }
+  claim every pub method {
+    if (old self).is_valid() { @is_valid() }
+  }
+  claim every pub method { identical(@config, old @config) }
+
+// True of every map whose config has a proper ordering.
+pub spec fn ProllyMap.is_valid(self) -> Bool { @root.is_canonical(@config) }
+
+pub spec fn ProllyMap.entry_at(self, key: K) -> Entry<K, V>? {
+  (try @root.item_at(key, @config)).entry()
+}
+
+pub spec fn ProllyMap.value_at(self, key: K) -> V? { (try @entry_at(key)).value }
+
+// This map has the values of `before`, except that `key` has `value`.
+pub spec fn ProllyMap.is_edit_of(self, before: ProllyMap<K, V>, key: K, value: V?) -> Bool {
+  every other: K {
+    if tree.ties(other, key, @config) {
+      identical(@value_at(other), value)
+    } else {
+      identical(@value_at(other), before.value_at(other))
+    }
+  }
+}
 
 // `==` compares configs and entries in full, and trusts no digest.
 ProllyMap is Equal
 
 pub fn ProllyMap.new(take config: Config<K, V>) -> ProllyMap<K, V> {
+  claim identical(result.config, config)
+  claim if tree.is_order(config) {
+    result.is_valid() and every key: K { result.value_at(key) is none }
+  }
+
   var root = Chunk<K, V>.empty()
   digest = root.rehash(config)
   ProllyMap { digest, size: 0, config, root }
@@ -41,8 +70,14 @@ pub fn ProllyMap.new(take config: Config<K, V>) -> ProllyMap<K, V> {
 // Makes a map of these keys and values, which may be in any order. The last value for a key wins.
 // This hashes each chunk once, so it's faster than a `put` for each.
 pub fn ProllyMap.of_pairs(take config: Config<K, V>, pairs: [(K, V)]) -> ProllyMap<K, V> {
+  claim identical(result.config, config)
+  claim if tree.is_order(config) { result.is_valid() }
+
   var map = ProllyMap.new(config)
   for (key, value) in pairs {
+    invariant identical(map.config, old config)
+    invariant if tree.is_order(map.config) { map.root.is_canonical(map.config) }
+
     _ = map.put_unhashed(Item.new(Entry { key, value }, map.config))
   }
 
@@ -54,11 +89,16 @@ pub fn ProllyMap.is_empty(self) -> Bool { @size == 0 }
 
 pub fn ProllyMap.get(self, key: K) -> read V? {
   from self
+  claim if @is_valid() { identical(result, @value_at(key)) }
 
   (try @root.find(key, @config)).entry().value
 }
 
-pub fn ProllyMap.has(self, key: K) -> Bool { @root.find(key, @config) is not none }
+pub fn ProllyMap.has(self, key: K) -> Bool {
+  claim if @is_valid() { result == (@value_at(key) is not none) }
+
+  @root.find(key, @config) is not none
+}
 
 // Returns an iterator over the entries in a range, without copying them. To edit a map as you go,
 // scan a copy of it.
@@ -73,6 +113,10 @@ pub fn ProllyMap.scan(
 // Sets a key's value, and returns the value that it had. If the ordering ties `key` with a key in
 // the map, as it might "Tea" with "tea", then `key` replaces that too.
 pub fn ProllyMap.put(edit self, take key: K, take value: V) -> ignorable V? {
+  claim if (old self).is_valid() {
+    identical(result, (old self).value_at(key)) and @is_edit_of(old self, key, some(value))
+  }
+
   replaced = @put_unhashed(Item.new(Entry { key, value }, @config))
   @rehash()
   (try replaced).into_value()
@@ -80,6 +124,10 @@ pub fn ProllyMap.put(edit self, take key: K, take value: V) -> ignorable V? {
 
 // Removes a key, and returns the value that it had.
 pub fn ProllyMap.remove(edit self, key: K) -> ignorable V? {
+  claim if (old self).is_valid() {
+    identical(result, (old self).value_at(key)) and @is_edit_of(old self, key, none)
+  }
+
   removed = try @remove_unhashed(key)
   @rehash()
   removed.into_value()
@@ -116,8 +164,13 @@ Mismatch is Shown {
 // Makes each change in turn. If one would overwrite or remove anything but the entry that it names,
 // or that entry is missing, this fails and leaves the map as it was.
 pub fn ProllyMap.apply(edit self, changes: [Change<K, V>]) fails Mismatch {
+  claim if fails { identical(self, old self) }
+
   var edited = copy self
   for index, change in changes {
+    invariant identical(edited.config, @config)
+    invariant if @is_valid() { edited.root.is_canonical(@config) }
+
     found = match change.after() {
       some(entry) => edited.put_unhashed(Item.new(entry, @config))
       none => edited.remove_unhashed(change.key())
@@ -168,6 +221,15 @@ pub fn merge<K: Copy + Owned, V: Copy + Owned, E>(
 
 // These two leave the digests out of date until the next `rehash`.
 fn ProllyMap.put_unhashed(edit self, item: Item<K, V>) -> Item<K, V>? {
+  spec key = item.entry().key
+
+  claim identical(@config, old @config)
+  claim if (old @root).is_canonical(@config) {
+    @root.is_canonical(@config)
+      and @root.is_edit_of(old @root, key, item, @config)
+      and identical(result, (old @root).item_at(key, @config))
+  }
+
   // A key that's spelled another way may have another rank, so the old item's cuts go too.
   replaced = @remove_unhashed(item.entry().key)
   @root.insert(item, @config)
@@ -176,6 +238,14 @@ fn ProllyMap.put_unhashed(edit self, item: Item<K, V>) -> Item<K, V>? {
 }
 
 fn ProllyMap.remove_unhashed(edit self, key: K) -> Item<K, V>? {
+  claim identical(@config, old @config)
+  claim if (old @root).is_canonical(@config) {
+    @root.is_canonical(@config)
+      and @root.is_edit_of(old @root, key, none, @config)
+      and identical(result, (old @root).item_at(key, @config))
+  }
+
+  proof if @root.is_canonical(@config) { tree.spelling_is_ignored(@root, key, @config) }
   item: Item<K, V> = try @root.find(key, @config)
   @root.remove(key, @config)
   @size -= 1

@@ -6,6 +6,8 @@
 // An edit only clears the digests on its path, and `rehash` fills them in. So a batch of edits
 // hashes each chunk once.
 
+part invariants
+
 import ./config { Config, Digest, Kind }
 
 pub data Entry<K: Copy + Owned, V: Copy + Owned> { key: K, value: V }
@@ -53,16 +55,23 @@ fn item_index<K: Copy + Owned, V: Copy + Owned>(
   key: K,
   config: Config<K, V>,
 ) -> Size {
+  claim if is_order(config) and items_ascend(items, config) {
+    result == item_slot(items, key, config)
+  }
+
   items.partition_point(item => config.is_before(item.entry().key, key))
 }
 
 // Returns which of a branch's children `key` belongs in.
 fn child_index<K: Copy + Owned, V: Copy + Owned>(cuts: [K], key: K, config: Config<K, V>) -> Size {
+  claim if is_order(config) and cuts_ascend(cuts, config) { result == cut_slot(cuts, key, config) }
+
   cuts.partition_point(cut => config.is_before(cut, key))
 }
 
 pub fn Chunk.find(self, key: K, config: Config<K, V>) -> read Item<K, V>? {
   from self
+  claim if @is_ordered(config) { identical(result, @item_at(key, config)) }
 
   match @body {
     :leaf(items) => {
@@ -75,15 +84,39 @@ pub fn Chunk.find(self, key: K, config: Config<K, V>) -> read Item<K, V>? {
 
 // Adds an item to the tree that this is the root of. Its key mustn't be there already.
 pub fn Chunk.insert(edit self, item: Item<K, V>, config: Config<K, V>) {
+  spec key = item.entry().key
+
+  claim if (old self).is_canonical(config) and (old self).item_at(key, config) is none {
+    @is_canonical(config) and @is_edit_of(old self, key, item, config)
+  }
+
   while @level < item.rank {
+    invariant if (old self).is_ordered(config) {
+      @is_ordered(config) and @searches_like(old self, config)
+    }
+
+    invariant identical(self, old self) or @level <= item.rank
+
     self = Chunk { level: @level + 1, body: :branch(Frozen.of(List()), Frozen.of([self].list())) }
   }
 
+  proof if @is_ordered(config) { top_cut_shows(self, config) }
   @insert_below(item, config)
+  proof if @is_ordered(config) { top_cut_shows(self, config) }
+  proof if @is_ordered(config) { spelling_is_ignored(self, key, config) }
 }
 
 // Adds an item, and makes the cuts that it calls for inside this chunk.
 fn Chunk.insert_below(edit self, item: Item<K, V>, config: Config<K, V>) {
+  spec added = item.entry().key
+
+  claim terminates
+  claim if (old self).is_ordered(config) and (old self).lacks(added, config) {
+    @differs_only_at(added, old self, config)
+      and identical(@item_at(added, config), some(item))
+      and @cut_level(added, config) == min(item.rank, @level)
+  }
+
   key = item.entry().key
   @digest = none
   match edit @body {
@@ -94,17 +127,38 @@ fn Chunk.insert_below(edit self, item: Item<K, V>, config: Config<K, V>) {
     :branch(cuts, children) => {
       at = child_index(cuts, key, config)
       children.edit_value(list => list[at].insert_below(item, config))
-      if item.rank >= @level {
-        rest = children.edit_value(list => list[at].split_after(key, config))
-        children.edit_value(list => list.insert(at + 1, rest))
-        cuts.edit_value(list => list.insert(at, key))
-      }
     }
   }
+
+  if item.rank >= @level { @add_cut(key, config) }
+}
+
+// Splits the child that has `key` in two. A leaf has no children, so it stays as it is.
+fn Chunk.add_cut(edit self, key: K, config: Config<K, V>) {
+  claim if (old self).is_ordered(config)
+      and (old self).item_at(key, config) is not none
+      and (old self).cut_level(key, config) == max(old @level - 1, 0) {
+    @differs_only_at(key, old self, config)
+      and identical(@item_at(key, config), (old self).item_at(key, config))
+      and @cut_level(key, config) == @level
+  }
+
+  @digest = none
+  :branch(cuts, children) = edit @body else return
+  at = child_index(cuts, key, config)
+  rest = children.edit_value(list => list[at].split_after(key, config))
+  children.edit_value(list => list.insert(at + 1, rest))
+  cuts.edit_value(list => list.insert(at, key))
 }
 
 // Ends this chunk at `key`, which is one of its items or cuts, and returns the rest.
 fn Chunk.split_after(edit self, key: K, config: Config<K, V>) -> Chunk<K, V> {
+  claim if (old self).is_ordered(config)
+      and (old self).item_at(key, config) is not none
+      and (old self).cut_level(key, config) == old @level {
+    (old self).is_join_of(self, key, result, config)
+  }
+
   @digest = none
   match edit @body {
     :leaf(items) => {
@@ -113,6 +167,12 @@ fn Chunk.split_after(edit self, key: K, config: Config<K, V>) -> Chunk<K, V> {
     }
     :branch(cuts, children) => {
       at = child_index(cuts, key, config)
+      proof if (old self).is_ordered(config) and (old self).cut_level(key, config) == old @level {
+        prove at < cuts.size and ties(cuts[at], key, config)
+        tied_keys_are_alike(children[at], cuts[at], key, config)
+        tied_keys_are_alike(children[at + 1], cuts[at], key, config)
+      }
+
       later_cuts = split_off(edit cuts, at + 1)
       cuts.edit_value(list => list.truncate(at))
       Chunk { level: @level, body: :branch(later_cuts, split_off(edit children, at + 1)) }
@@ -126,13 +186,27 @@ fn split_off<T: Copy + Owned>(edit parts: Frozen<List<T>>, at: Size) -> Frozen<L
 
 // Removes a key from the tree that this is the root of. The key has to be there.
 pub fn Chunk.remove(edit self, key: K, config: Config<K, V>) {
+  claim if (old self).is_canonical(config) and (old self).item_at(key, config) is not none {
+    @is_canonical(config) and @is_edit_of(old self, key, none, config)
+  }
+
   @remove_below(key, config)
-  while @body is :branch(_, [only]) { self = copy only }
+  proof if @is_ordered(config) { spelling_is_ignored(self, key, config) }
+  spec tall = self
+  while @body is :branch(_, [only]) {
+    invariant if tall.is_ordered(config) { @is_ordered(config) and @searches_like(tall, config) }
+
+    self = copy only
+  }
 }
 
 // Removes a key, and undoes the cuts that it made inside this chunk.
 fn Chunk.remove_below(edit self, key: K, config: Config<K, V>) {
-  @digest = none
+  claim if (old self).is_ordered(config) and (old self).item_at(key, config) is not none {
+    @differs_only_at(key, old self, config) and @lacks(key, config)
+  }
+
+  @remove_cut(key, config)
   match edit @body {
     :leaf(items) => {
       at = item_index(items, key, config)
@@ -140,19 +214,34 @@ fn Chunk.remove_below(edit self, key: K, config: Config<K, V>) {
     }
     :branch(cuts, children) => {
       at = child_index(cuts, key, config)
-      if at < cuts.size and not config.is_before(key, cuts[at]) {
-        cut = cuts.edit_value(list => list.remove(at))
-        rest = children.edit_value(list => list.remove(at + 1))
-        children.edit_value(list => list[at].join(cut, rest))
-      }
 
+      // allow(may-not-terminate): each call is a level lower, and no rank is above 64.
       children.edit_value(list => list[at].remove_below(key, config))
     }
   }
 }
 
+// If `key` is one of this chunk's cuts, joins the two children that it separates.
+fn Chunk.remove_cut(edit self, key: K, config: Config<K, V>) {
+  claim if (old self).is_ordered(config) {
+    @differs_only_at(key, old self, config)
+      and identical(@item_at(key, config), (old self).item_at(key, config))
+      and (@level == 0 or @cut_level(key, config) < @level)
+  }
+
+  @digest = none
+  :branch(cuts, children) = edit @body else return
+  at = child_index(cuts, key, config)
+  if at == cuts.size or config.is_before(key, cuts[at]) { return }
+  cut = cuts.edit_value(list => list.remove(at))
+  rest = children.edit_value(list => list.remove(at + 1))
+  children.edit_value(list => list[at].join(cut, rest, config))
+}
+
 // Undoes `rest = split_after(cut)`.
-fn Chunk.join(edit self, cut: K, rest: Chunk<K, V>) {
+fn Chunk.join(edit self, cut: K, rest: Chunk<K, V>, config: Config<K, V>) {
+  claim if are_neighbors(old self, cut, rest, config) { @is_join_of(old self, cut, rest, config) }
+
   @digest = none
   match edit @body {
     :leaf(items) => {
@@ -170,25 +259,45 @@ fn Chunk.join(edit self, cut: K, rest: Chunk<K, V>) {
 
 // Fills in the digests that edits have cleared, and returns this chunk's.
 pub fn Chunk.rehash(edit self, config: Config<K, V>) -> Digest {
+  claim @is_rehash_of(old self, config)
+
   if @digest is some(digest) { return digest }
 
-  var message = List<u8>()
-  match edit @body {
-    :leaf(items) => {
-      message.reserve(1 + 32 * items.size)
-      message.push(Kind.leaf.tag)
-      for item in items { message.extend(item.digest) }
-    }
-    :branch(_, children) => {
-      message.reserve(1 + 32 * children.size)
-      message.push(Kind.branch.tag)
-      children.edit_value(list => {
-        for edit child in list { message.extend(child.rehash(config)) }
-      })
-    }
+  if edit @body is :branch(_, children) {
+    children.edit_value(list => {
+      spec before = list
+      for at in 0..list.size {
+        invariant list.size == before.size
+        invariant every i in at..list.size { identical(list[i], before[i]) }
+        invariant every i in 0..at { list[i].is_rehash_of(before[i], config) }
+
+        // allow(may-not-terminate): each call is a level lower, and no rank is above 64.
+        _ = list[at].rehash(config)
+      }
+    })
   }
 
-  digest = config.hash(message)
+  digest = config.hash(@body.message())
   @digest = digest
   digest
+}
+
+// The bytes that a chunk's digest is the hash of.
+fn Body.message(self) -> List<u8> {
+  match self {
+    :leaf(items) => tagged_digests(:leaf, items, item => item.digest)
+    :branch(_, children) => tagged_digests(
+      :branch,
+      children,
+      child => child.digest else panic("children are hashed first"),
+    )
+  }
+}
+
+fn tagged_digests<T>(kind: Kind, parts: [T], digest_of: fn(T) -> Digest) -> List<u8> {
+  var message = List<u8>()
+  message.reserve(1 + 32 * parts.size)
+  message.push(kind.tag)
+  for each in parts { message.extend(digest_of(each)) }
+  message
 }
