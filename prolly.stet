@@ -34,7 +34,7 @@ pub type ProllyMap<K: Copy + Owned, V: Copy + Owned> {
   claim every pub method { identical(@config, old @config) }
 
 // True of every map whose config has a proper ordering.
-pub spec fn ProllyMap.is_valid(self) -> Bool { @root.is_canonical(@config) }
+pub spec fn ProllyMap.is_valid(self) -> Bool { @root.is_sound(@config) and @root.digest == @digest }
 
 pub spec fn ProllyMap.entry_at(self, key: K) -> Entry<K, V>? {
   (try @root.item_at(key, @config)).entry()
@@ -76,7 +76,7 @@ pub fn ProllyMap.of_pairs(take config: Config<K, V>, pairs: [(K, V)]) -> ProllyM
   var map = ProllyMap.new(config)
   for (key, value) in pairs {
     invariant identical(map.config, old config)
-    invariant if tree.is_order(map.config) { map.root.is_canonical(map.config) }
+    invariant if tree.is_order(map.config) { map.root.is_sound(map.config) }
 
     _ = map.put_unhashed(Item.new(Entry { key, value }, map.config))
   }
@@ -169,7 +169,7 @@ pub fn ProllyMap.apply(edit self, changes: [Change<K, V>]) fails Mismatch {
   var edited = copy self
   for index, change in changes {
     invariant identical(edited.config, @config)
-    invariant if @is_valid() { edited.root.is_canonical(@config) }
+    invariant if @is_valid() { edited.root.is_sound(@config) }
 
     found = match change.after() {
       some(entry) => edited.put_unhashed(Item.new(entry, @config))
@@ -224,8 +224,8 @@ fn ProllyMap.put_unhashed(edit self, item: Item<K, V>) -> Item<K, V>? {
   spec key = item.entry().key
 
   claim identical(@config, old @config)
-  claim if (old @root).is_canonical(@config) {
-    @root.is_canonical(@config)
+  claim if (old @root).is_sound(@config) and item.is_fresh(@config) {
+    @root.is_sound(@config)
       and @root.is_edit_of(old @root, key, item, @config)
       and identical(result, (old @root).item_at(key, @config))
   }
@@ -239,20 +239,25 @@ fn ProllyMap.put_unhashed(edit self, item: Item<K, V>) -> Item<K, V>? {
 
 fn ProllyMap.remove_unhashed(edit self, key: K) -> Item<K, V>? {
   claim identical(@config, old @config)
-  claim if (old @root).is_canonical(@config) {
-    @root.is_canonical(@config)
+  claim if (old @root).is_sound(@config) {
+    @root.is_sound(@config)
       and @root.is_edit_of(old @root, key, none, @config)
       and identical(result, (old @root).item_at(key, @config))
   }
 
-  proof if @root.is_canonical(@config) { tree.spelling_is_ignored(@root, key, @config) }
+  proof if @root.is_sound(@config) { tree.spelling_is_ignored(@root, key, @config) }
   item: Item<K, V> = try @root.find(key, @config)
   @root.remove(key, @config)
   @size -= 1
   item
 }
 
-fn ProllyMap.rehash(edit self) { @digest = @root.rehash(@config) }
+fn ProllyMap.rehash(edit self) {
+  claim identical(@config, old @config)
+  claim if (old @root).is_sound(@config) { @is_valid() and @root.searches_like(old @root, @config) }
+
+  @digest = @root.rehash(@config)
+}
 
 // A leaf is at level 0, and its size counts its entries. A branch's counts its children.
 pub data ChunkInfo { level: Size, size: Size, digest: Digest }

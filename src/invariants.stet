@@ -204,6 +204,21 @@ pub spec fn Chunk.is_canonical(self, config: Config<K, V>) -> Bool {
   }
 }
 
+// What holds of a map's tree between edits, even before a rehash.
+pub spec fn Chunk.is_sound(self, config: Config<K, V>) -> Bool {
+  @is_canonical(config) and @is_fresh(config) and every key: K {
+    if @item_at(key, config) is some(item) { item.is_fresh(config) }
+  }
+}
+
+// This item's rank and digest are those of its entry.
+pub spec fn Item.is_fresh(self, config: Config<K, V>) -> Bool {
+  opaque
+  key = config.encode_key(@entry().key)
+  @rank == config.rank(key)
+    and @digest == config.entry_digest(key, config.encode_value(@entry().value))
+}
+
 // This tree has the items of `before`, except that `key` has `item`.
 pub spec fn Chunk.is_edit_of(
   self,
@@ -221,7 +236,7 @@ pub spec fn Chunk.is_edit_of(
 }
 
 // No search can tell the two trees apart.
-spec fn Chunk.searches_like(self, other: Chunk<K, V>, config: Config<K, V>) -> Bool {
+pub spec fn Chunk.searches_like(self, other: Chunk<K, V>, config: Config<K, V>) -> Bool {
   (every key: K { identical(@item_at(key, config), other.item_at(key, config)) })
     and every key: K { @cut_level(key, config) == other.cut_level(key, config) }
 }
@@ -239,7 +254,19 @@ spec fn Chunk.has_shape_of(self, before: Chunk<K, V>, config: Config<K, V>) -> B
 }
 
 spec fn Chunk.is_rehash_of(self, before: Chunk<K, V>, config: Config<K, V>) -> Bool {
-  if before.is_ordered(config) { @has_shape_of(before, config) }
+  (if before.is_ordered(config) { @has_shape_of(before, config) })
+    and (if before.is_fresh(config) { @is_fresh(config) })
+    and @digest is not none
+}
+
+// No digest in this tree is out of date, though some may have been cleared.
+pub spec fn Chunk.is_fresh(self, config: Config<K, V>) -> Bool {
+  (@digest is none or @digest == @body.digest(config)) and match @body {
+    :leaf(_) => true
+    :branch(_, children) => every i in 0..children.size {
+      children[i].is_fresh(config) and (@digest is none or children[i].digest is not none)
+    }
+  }
 }
 
 proof fn tied_keys_are_alike<K: Copy + Owned, V: Copy + Owned>(

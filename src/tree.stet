@@ -31,6 +31,8 @@ pub type Body<K: Copy + Owned, V: Copy + Owned> =
   | branch(Frozen<List<K>>, Frozen<List<Chunk<K, V>>>)
 
 pub fn Item.new(take entry: Entry<K, V>, config: Config<K, V>) -> Item<K, V> {
+  claim identical(result.entry(), entry) and result.is_fresh(config)
+
   key = config.encode_key(entry.key)
   digest = config.entry_digest(key, config.encode_value(entry.value))
   Item { shared: Frozen.of(entry), rank: config.rank(key), digest }
@@ -86,6 +88,7 @@ pub fn Chunk.find(self, key: K, config: Config<K, V>) -> read Item<K, V>? {
 pub fn Chunk.insert(edit self, item: Item<K, V>, config: Config<K, V>) {
   spec key = item.entry().key
 
+  claim if (old self).is_fresh(config) { @is_fresh(config) }
   claim if (old self).is_canonical(config) and (old self).item_at(key, config) is none {
     @is_canonical(config) and @is_edit_of(old self, key, item, config)
   }
@@ -110,6 +113,7 @@ pub fn Chunk.insert(edit self, item: Item<K, V>, config: Config<K, V>) {
 fn Chunk.insert_below(edit self, item: Item<K, V>, config: Config<K, V>) {
   spec added = item.entry().key
 
+  claim if (old self).is_fresh(config) { @is_fresh(config) }
   claim terminates
   claim if (old self).is_ordered(config) and (old self).lacks(added, config) {
     @differs_only_at(added, old self, config)
@@ -135,6 +139,7 @@ fn Chunk.insert_below(edit self, item: Item<K, V>, config: Config<K, V>) {
 
 // Splits the child that has `key` in two. A leaf has no children, so it stays as it is.
 fn Chunk.add_cut(edit self, key: K, config: Config<K, V>) {
+  claim if (old self).is_fresh(config) { @is_fresh(config) }
   claim if (old self).is_ordered(config)
       and (old self).item_at(key, config) is not none
       and (old self).cut_level(key, config) == max(old @level - 1, 0) {
@@ -153,6 +158,7 @@ fn Chunk.add_cut(edit self, key: K, config: Config<K, V>) {
 
 // Ends this chunk at `key`, which is one of its items or cuts, and returns the rest.
 fn Chunk.split_after(edit self, key: K, config: Config<K, V>) -> Chunk<K, V> {
+  claim if (old self).is_fresh(config) { @is_fresh(config) and result.is_fresh(config) }
   claim if (old self).is_ordered(config)
       and (old self).item_at(key, config) is not none
       and (old self).cut_level(key, config) == old @level {
@@ -186,6 +192,7 @@ fn split_off<T: Copy + Owned>(edit parts: Frozen<List<T>>, at: Size) -> Frozen<L
 
 // Removes a key from the tree that this is the root of. The key has to be there.
 pub fn Chunk.remove(edit self, key: K, config: Config<K, V>) {
+  claim if (old self).is_fresh(config) { @is_fresh(config) }
   claim if (old self).is_canonical(config) and (old self).item_at(key, config) is not none {
     @is_canonical(config) and @is_edit_of(old self, key, none, config)
   }
@@ -202,6 +209,7 @@ pub fn Chunk.remove(edit self, key: K, config: Config<K, V>) {
 
 // Removes a key, and undoes the cuts that it made inside this chunk.
 fn Chunk.remove_below(edit self, key: K, config: Config<K, V>) {
+  claim if (old self).is_fresh(config) { @is_fresh(config) }
   claim if (old self).is_ordered(config) and (old self).item_at(key, config) is not none {
     @differs_only_at(key, old self, config) and @lacks(key, config)
   }
@@ -223,6 +231,8 @@ fn Chunk.remove_below(edit self, key: K, config: Config<K, V>) {
 
 // If `key` is one of this chunk's cuts, joins the two children that it separates.
 fn Chunk.remove_cut(edit self, key: K, config: Config<K, V>) {
+  claim @digest is none
+  claim if (old self).is_fresh(config) { @is_fresh(config) }
   claim if (old self).is_ordered(config) {
     @differs_only_at(key, old self, config)
       and identical(@item_at(key, config), (old self).item_at(key, config))
@@ -240,6 +250,7 @@ fn Chunk.remove_cut(edit self, key: K, config: Config<K, V>) {
 
 // Undoes `rest = split_after(cut)`.
 fn Chunk.join(edit self, cut: K, rest: Chunk<K, V>, config: Config<K, V>) {
+  claim if (old self).is_fresh(config) and rest.is_fresh(config) { @is_fresh(config) }
   claim if are_neighbors(old self, cut, rest, config) { @is_join_of(old self, cut, rest, config) }
 
   @digest = none
@@ -259,6 +270,7 @@ fn Chunk.join(edit self, cut: K, rest: Chunk<K, V>, config: Config<K, V>) {
 
 // Fills in the digests that edits have cleared, and returns this chunk's.
 pub fn Chunk.rehash(edit self, config: Config<K, V>) -> Digest {
+  claim @digest == result
   claim @is_rehash_of(old self, config)
 
   if @digest is some(digest) { return digest }
@@ -277,21 +289,20 @@ pub fn Chunk.rehash(edit self, config: Config<K, V>) -> Digest {
     })
   }
 
-  digest = config.hash(@body.message())
+  digest = @body.digest(config)
   @digest = digest
   digest
 }
 
-// The bytes that a chunk's digest is the hash of.
-fn Body.message(self) -> List<u8> {
-  match self {
+fn Body.digest(self, config: Config<K, V>) -> Digest {
+  config.hash(match self {
     :leaf(items) => tagged_digests(:leaf, items, item => item.digest)
     :branch(_, children) => tagged_digests(
       :branch,
       children,
       child => child.digest else panic("children are hashed first"),
     )
-  }
+  })
 }
 
 fn tagged_digests<T>(kind: Kind, parts: [T], digest_of: fn(T) -> Digest) -> List<u8> {
