@@ -42,15 +42,38 @@ pub spec fn ProllyMap.entry_at(self, key: K) -> Entry<K, V>? {
 
 pub spec fn ProllyMap.value_at(self, key: K) -> V? { (try @entry_at(key)).value }
 
-// This map has the values of `before`, except that `key` has `value`.
-pub spec fn ProllyMap.is_edit_of(self, before: ProllyMap<K, V>, key: K, value: V?) -> Bool {
+// This map has the entries of `before`, except that `key` has `entry`.
+pub spec fn ProllyMap.is_edit_of(
+  self,
+  before: ProllyMap<K, V>,
+  key: K,
+  entry: Entry<K, V>?,
+) -> Bool {
   every other: K {
     if tree.ties(other, key, @config) {
-      identical(@value_at(other), value)
+      identical(@entry_at(other), entry)
     } else {
-      identical(@value_at(other), before.value_at(other))
+      identical(@entry_at(other), before.entry_at(other))
     }
   }
+}
+
+// History independence: maps with the same config and entries have the same chunks and root digest.
+pub proof fn same_entries_same_tree<K: Copy + Owned, V: Copy + Owned>(
+  a: ProllyMap<K, V>,
+  b: ProllyMap<K, V>,
+) {
+  require a.is_valid(), b.is_valid(), identical(a.config, b.config)
+  require every key: K { identical(a.entry_at(key), b.entry_at(key)) }
+  claim a.digest == b.digest and a.root.has_chunks_of(b.root)
+
+  prove every key: K {
+    identical(a.root.item_at(key, a.config), b.root.item_at(key, a.config))
+  } by {
+    prove identical(a.entry_at(key), b.entry_at(key))
+  }
+
+  tree.canonical_trees_match(a.root, b.root, a.config)
 }
 
 // `==` compares configs and entries in full, and trusts no digest.
@@ -114,7 +137,7 @@ pub fn ProllyMap.scan(
 // the map, as it might "Tea" with "tea", then `key` replaces that too.
 pub fn ProllyMap.put(edit self, take key: K, take value: V) -> ignorable V? {
   claim if (old self).is_valid() {
-    identical(result, (old self).value_at(key)) and @is_edit_of(old self, key, some(value))
+    identical(result, (old self).value_at(key)) and @is_edit_of(old self, key, Entry { key, value })
   }
 
   replaced = @put_unhashed(Item.new(Entry { key, value }, @config))

@@ -1,6 +1,6 @@
 // Generic code is proved for the types that it's given. This file gives it Int keys and values,
 // with any config. Nothing imports it.
-import ./prolly { Change, Config, ProllyMap }
+import ./prolly { Change, Config, Digest, ProllyMap }
 
 pub fn use_each_method(config: Config<Int, Int>, key: Int, changes: [Change<Int, Int>]) -> Bool {
   var map = ProllyMap.of_pairs(config, [(key, 0)])
@@ -8,4 +8,22 @@ pub fn use_each_method(config: Config<Int, Int>, key: Int, changes: [Change<Int,
   map.put(key, map.get(key) else 0)
   map.remove(key)
   map.has(key)
+}
+
+// The claims fit together, and the standard config meets their conditions: two routes to the same
+// entries end at the same digest.
+pub fn two_routes(pairs: [(Int, Int)], first: Int, second: Int) -> (Digest, Digest) {
+  require first != second
+  claim result.0 == result.1
+
+  var direct = ProllyMap<Int, Int>.of_pairs(Config.standard(), pairs), roundabout = copy direct
+  direct.put(first, 1)
+  direct.put(second, 2)
+
+  roundabout.remove(first)
+  roundabout.put(second, 2)
+  roundabout.put(first, 1)
+
+  proof prolly.same_entries_same_tree(direct, roundabout)
+  (direct.digest, roundabout.digest)
 }

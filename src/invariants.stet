@@ -32,7 +32,11 @@ spec fn item_slot<K: Copy + Owned, V: Copy + Owned>(
   claim every i in 0..result { config.is_before(items[i].entry().key, key) }
   claim result == items.size or not config.is_before(items[result].entry().key, key)
 
-  items.find_where(item => not config.is_before(item.entry().key, key)) else items.size
+  for at, item in items {
+    if not config.is_before(item.entry().key, key) { return at }
+  }
+
+  items.size
 }
 
 spec fn cut_slot<K: Copy + Owned, V: Copy + Owned>(cuts: [K], key: K, config: Config<K, V>) -> Int {
@@ -42,7 +46,11 @@ spec fn cut_slot<K: Copy + Owned, V: Copy + Owned>(cuts: [K], key: K, config: Co
   claim every i in 0..result { config.is_before(cuts[i], key) }
   claim result == cuts.size or not config.is_before(cuts[result], key)
 
-  cuts.find_where(cut => not config.is_before(cut, key)) else cuts.size
+  for at, cut in cuts {
+    if not config.is_before(cut, key) { return at }
+  }
+
+  cuts.size
 }
 
 spec fn items_ascend<K: Copy + Owned, V: Copy + Owned>(
@@ -261,10 +269,15 @@ spec fn Chunk.is_rehash_of(self, before: Chunk<K, V>, config: Config<K, V>) -> B
 
 // No digest in this tree is out of date, though some may have been cleared.
 pub spec fn Chunk.is_fresh(self, config: Config<K, V>) -> Bool {
-  (@digest is none or @digest == @body.digest(config)) and match @body {
-    :leaf(_) => true
-    :branch(_, children) => every i in 0..children.size {
-      children[i].is_fresh(config) and (@digest is none or children[i].digest is not none)
+  match @body {
+    :leaf(items) => @digest is none
+      or @digest == hash_digests(:leaf, items.map(item => some(item.digest)), config)
+    :branch(_, children) => {
+      digests = children.map(child => child.digest)
+      (@digest is none or @digest == hash_digests(:branch, digests, config))
+        and every i in 0..children.size {
+          children[i].is_fresh(config) and (@digest is none or children[i].digest is not none)
+        }
     }
   }
 }

@@ -6,7 +6,7 @@
 // An edit only clears the digests on its path, and `rehash` fills them in. So a batch of edits
 // hashes each chunk once.
 
-part invariants
+part invariants, uniqueness
 
 import ./config { Config, Digest, Kind }
 
@@ -295,20 +295,19 @@ pub fn Chunk.rehash(edit self, config: Config<K, V>) -> Digest {
 }
 
 fn Body.digest(self, config: Config<K, V>) -> Digest {
-  config.hash(match self {
-    :leaf(items) => tagged_digests(:leaf, items, item => item.digest)
-    :branch(_, children) => tagged_digests(
-      :branch,
-      children,
-      child => child.digest else panic("children are hashed first"),
-    )
-  })
+  match self {
+    :leaf(items) => hash_digests(:leaf, items.map(item => some(item.digest)), config)
+    :branch(_, children) => hash_digests(:branch, children.map(child => child.digest), config)
+  }
 }
 
-fn tagged_digests<T>(kind: Kind, parts: [T], digest_of: fn(T) -> Digest) -> List<u8> {
+fn hash_digests<K, V>(kind: Kind, digests: [Digest?], config: Config<K, V>) -> Digest {
   var message = List<u8>()
-  message.reserve(1 + 32 * parts.size)
+  message.reserve(1 + 32 * digests.size)
   message.push(kind.tag)
-  for each in parts { message.extend(digest_of(each)) }
-  message
+  for digest in digests {
+    message.extend(digest else panic("children are hashed first"))
+  }
+
+  config.hash(message)
 }
