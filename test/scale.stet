@@ -5,7 +5,7 @@ import prolly { Config, KeyRange, ProllyMap }
 type Manifest = ProllyMap<Text, Int>
 data Timing { job: Text, best: Duration }
 
-// The larger tree is half as tall again, and no longer fits in the processor's caches.
+// The larger tree is only half as tall again. The rest allows for cache misses and a busy machine.
 const allowed_growth = 15
 const samples = 200
 
@@ -41,6 +41,12 @@ fn measure(size: Size) -> List<Timing> {
   // This shares no memory with `base`, so only digests can show what the two have in common.
   twin = Manifest.of_pairs(Config.standard(), files.reversed())
   check(twin.chunks() == base.chunks() and base.scan().count() == size, "build")
+
+  // Here nearly every chunk differs.
+  thinned = Manifest.of_pairs(Config.standard(), files.filter(file => file.1 % 3 != 0))
+  var patched = copy base
+  patched.apply(base.diff(thinned).list())
+  check(patched == thinned, "apply")
 
   names = List.filled_by(samples, sample => path(sample * 104_729 % size))
   shrunk = names.map(name => without(twin, name))
