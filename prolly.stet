@@ -2,8 +2,8 @@
 
 pub module
 
-import ./src/diffs
 import ./src/config as configs
+import ./src/diffs
 import ./src/merges
 import ./src/tree { Chunk, Item }
 import ./src/walk
@@ -67,12 +67,6 @@ pub proof fn same_entries_same_tree<K: Copy + Owned, V: Copy + Owned>(
   require every key: K { identical(a.entry_at(key), b.entry_at(key)) }
   claim a.digest == b.digest and a.root.has_chunks_of(b.root)
 
-  prove every key: K {
-    identical(a.root.item_at(key, a.config), b.root.item_at(key, a.config))
-  } by {
-    prove identical(a.entry_at(key), b.entry_at(key))
-  }
-
   tree.canonical_trees_match(a.root, b.root, a.config)
 }
 
@@ -98,9 +92,6 @@ pub fn ProllyMap.of_pairs(take config: Config<K, V>, pairs: [(K, V)]) -> ProllyM
 
   var map = ProllyMap.new(config)
   for (key, value) in pairs {
-    invariant identical(map.config, old config)
-    invariant if tree.is_order(map.config) { map.root.is_sound(map.config) }
-
     _ = map.put_unhashed(Item.new(Entry { key, value }, map.config))
   }
 
@@ -191,7 +182,6 @@ pub fn ProllyMap.apply(edit self, changes: [Change<K, V>]) fails Mismatch {
 
   var edited = copy self
   for index, change in changes {
-    invariant identical(edited.config, @config)
     invariant if @is_valid() { edited.root.is_sound(@config) }
 
     found = match change.after() {

@@ -1,4 +1,4 @@
-// The terms that the tree's claims are written in.
+// The terms that the tree's claims are written in, and some lemmas about them.
 
 part of tree
 
@@ -296,7 +296,6 @@ proof fn tied_keys_are_alike<K: Copy + Owned, V: Copy + Owned>(
   claim chunk.ends_by(a, config) == chunk.ends_by(b, config)
 
   if chunk.body is :branch(cuts, children) {
-    prove cut_slot(cuts, a, config) == cut_slot(cuts, b, config)
     tied_keys_are_alike(children[cut_slot(cuts, a, config)], a, b, config)
     tied_keys_are_alike(children[0], a, b, config)
     tied_keys_are_alike(children[children.size - 1], a, b, config)
@@ -314,8 +313,6 @@ pub proof fn spelling_is_ignored<K: Copy + Owned, V: Copy + Owned>(
       identical(chunk.item_at(other, config), chunk.item_at(key, config))
         and chunk.cut_level(other, config) == chunk.cut_level(key, config)
     }
-  } by {
-    tied_keys_are_alike(chunk, other, key, config)
   }
 }
 

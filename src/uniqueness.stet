@@ -24,8 +24,9 @@ pub proof fn canonical_trees_match<K: Copy + Owned, V: Copy + Owned>(
 
   top_cut_shows(a, config)
   top_cut_shows(b, config)
-  prove a.searches_like(b, config)
-  prove a.level == b.level
+
+  // The same items have the same ranks, so both roots are at the level of the highest one.
+  prove a.searches_like(b, config) and a.level == b.level
   alike_trees_match(a, b, config)
 }
 
@@ -43,8 +44,6 @@ proof fn alike_trees_match<K: Copy + Owned, V: Copy + Owned>(
 
   if a.body is :leaf(items) and b.body is :leaf(other_items) {
     items_match(a, b, items, other_items, max(items.size, other_items.size), config)
-    prove items.size == other_items.size
-    prove identical(items, other_items)
   }
 
   if a.body is :branch(cuts, children) and b.body is :branch(other_cuts, other_children) {
@@ -62,8 +61,6 @@ proof fn alike_trees_match<K: Copy + Owned, V: Copy + Owned>(
 
       alike_trees_match(children[i], other_children[i], config)
     }
-
-    prove children.map(child => child.digest) == other_children.map(child => child.digest)
   }
 }
 
@@ -99,15 +96,11 @@ proof fn items_match<K: Copy + Owned, V: Copy + Owned>(
   last = count - 1
   items_match(a, b, items, other_items, last, config)
   if last < items.size {
-    prove item_slot(items, items[last].entry().key, config) == last
     prove identical(a.item_at(items[last].entry().key, config), some(items[last]))
-    prove last <= item_slot(other_items, items[last].entry().key, config) < other_items.size
   }
 
   if last < other_items.size {
-    prove item_slot(other_items, other_items[last].entry().key, config) == last
     prove identical(b.item_at(other_items[last].entry().key, config), some(other_items[last]))
-    prove last <= item_slot(items, other_items[last].entry().key, config) < items.size
   }
 }
 
@@ -132,13 +125,11 @@ proof fn cuts_match<K: Copy + Owned, V: Copy + Owned>(
   last = count - 1
   cuts_match(a, b, cuts, other_cuts, last, config)
   if last < cuts.size {
-    prove cut_slot(cuts, cuts[last], config) == last
     prove a.cut_level(cuts[last], config) == a.level
     prove last <= cut_slot(other_cuts, cuts[last], config) < other_cuts.size
   }
 
   if last < other_cuts.size {
-    prove cut_slot(other_cuts, other_cuts[last], config) == last
     prove b.cut_level(other_cuts[last], config) == b.level
     prove last <= cut_slot(cuts, other_cuts[last], config) < cuts.size
   }
