@@ -3,6 +3,7 @@
 import bytes { Anywhere, Bytes }
 import sha256
 import splitmix
+import ./encoding
 
 pub type Digest = [u8; 32]
 
@@ -26,11 +27,9 @@ pub data Config<K, V> {
   chunk_size: ChunkSize = default_chunk_size,
 }
 
-// Orders keys by `<`, and hashes Stet's binary format with SHA-256.
-// Careful: that format writes a Map or a Set in the order that it was filled, so a value that holds
-// one needs an `encode_value` that sorts it.
+// Orders keys by `<`, and hashes Stet's binary format with SHA-256. A Map or a Set is sorted first.
 pub fn Config.standard<K: Ordered + Bytes<Anywhere>, V: Bytes<Anywhere>>() -> Config<K, V> {
-  Config { is_before: is_less, encode_key: bytes.encode, encode_value: bytes.encode }
+  Config { is_before: is_less, encode_key: encoding.encode, encode_value: encoding.encode }
 }
 
 fn is_less<K: Ordered>(a: K, b: K) -> Bool { a < b }

@@ -99,3 +99,16 @@ test "maps with different configs aren't compared" {
   other = each(Setup { salt: 1, chunk_size: 2 }, Setup { salt: 0, chunk_size: 3 })
   expect map.diff(ProllyMap.new(other.config())) fails DifferentConfigs {}
 }
+
+test "a Set is the same value however it was filled" {
+  config = Config<Text, Set<Text>>.standard()
+  one = ProllyMap.of_pairs(config, [("n", Set.of(["x", "y"]))])
+  other = ProllyMap.of_pairs(config, [("n", Set.of(["y", "x"]))])
+  expect one.digest == other.digest and one.diff(other).count() == 0
+
+  // So a change that starts from either one fits the other.
+  larger = ProllyMap.of_pairs(config, [("n", Set.of(["z", "y", "x"]))])
+  var patched = copy other
+  patched.apply(one.diff(larger).list())
+  expect patched == larger
+}

@@ -1,0 +1,150 @@
+// The standard config's encoding. It's Stet's binary format, except that the format writes a Map or
+// a Set in the order that it was filled, and a digest mustn't depend on that.
+
+import bytes { Anywhere, Bytes, Tree }
+import format { Declared, Laid, Layout, Written }
+import type_parts { Refused }
+
+pub fn encode<T: Bytes<Anywhere>>(value: T) -> List<u8> {
+  encoded = bytes.encode(value)
+  if not has_unordered<T> { return encoded }
+  layout = bytes.layout<T, Anywhere>
+  var tree = Tree.read(encoded) else panic("the format reads what it writes")
+  sort(edit tree, layout.root, layout.types)
+  flatten(tree)
+}
+
+const has_unordered<T: Bytes<Anywhere>>: Bool = needs_sorting(bytes.layout<T, Anywhere>)
+
+// Whether a type holds a Map or a Set. This stops the build if one is out of `sort`'s reach.
+fn needs_sorting(layout: Layout) -> Bool fails Refused {
+  var is_needed = false
+  for written in all_parts(layout) {
+    if written is :set(_) | :map(_, _, _, _) { is_needed = true }
+
+    // allow(may-not-terminate): each call is for a type that's inside the last one.
+    if written is :json_text(inner) and needs_sorting(inner) {
+      fail Refused {
+        message: "Config.standard() can't sort a Map or a Set inside a json.AsText, so equal values could get different digests. Write a Config with an encoder of your own.",
+      }
+    }
+  }
+
+  is_needed
+}
+
+// Everything that's written for a type, at any depth.
+fn all_parts(layout: Layout) -> List<Written> {
+  var parts: List<Written> = [layout.root] + layout.types.flat_map(type => type.laid.parts())
+  var done = 0
+  while done < parts.size {
+    parts.append(parts[done].parts())
+    done += 1
+  }
+
+  parts
+}
+
+// Sorts each Map and Set in a value. The bytes alone don't tell those from lists, so this follows
+// the value's type, in which `:named` is a position in `types`.
+fn sort(edit tree: Tree, written: Written, types: [Declared]) {
+  // allow(may-not-terminate): `bytes.encode` refuses a type that contains itself.
+  match written {
+    :set(item) => if edit tree is :list(items) {
+      for edit each in items { sort(edit each, item, types) }
+      items = in_order(items.chunks(1).list())
+    }
+    :map(key, value, _, _) => if edit tree is :list(in_turn) {
+      for at in 0..in_turn.size by 2 {
+        sort(edit in_turn[at], key, types)
+        sort(edit in_turn[at + 1], value, types)
+      }
+
+      in_turn = in_order(in_turn.chunks(2).list())
+    }
+    :list(item, _) | :slice(item, _) | :array(item, _, _) => if edit tree is :list(items) {
+      for edit each in items { sort(edit each, item, types) }
+    }
+    :tuple(parts) => if edit tree is :list(items) { sort_each(edit items, parts, types) }
+
+    // To tell `some(none)` from none, the format puts what it holds in a list.
+    :optional(inner) if is_optional(inner, types) => if edit tree is :list([only]) {
+      sort(edit only, inner, types)
+    }
+    :optional(inner) | :boxed(inner) | :frozen(inner) => sort(edit tree, inner, types)
+    :named(at) => sort_declared(edit tree, types[at].laid, types)
+    else => {}
+  }
+}
+
+// This passes over the fields and cases that a `bytes.Unknown` has kept.
+fn sort_declared(edit tree: Tree, laid: Laid, types: [Declared]) {
+  match laid {
+    :record(record) => if edit tree is :record(fields) {
+      for member in record.members {
+        at = fields.find_where(((name, _)) => name == bytes.number_of_name(member.name))
+          else continue
+        sort(edit fields[at].1, member.value, types)
+      }
+    }
+    :variant(variant) => if edit tree is :case(name, values) {
+      if variant.cases.first_where(case => bytes.number_of_name(case.name) == name) is some(case) {
+        sort_each(edit values, case.values, types)
+      }
+    }
+    :wrapper(inner, _, _) | :stand_in(inner, _) => sort(edit tree, inner, types)
+    else => {}
+  }
+}
+
+fn sort_each(edit trees: [Tree], written: [Written], types: [Declared]) {
+  for at in 0..trees.size { sort(edit trees[at], written[at], types) }
+}
+
+fn is_optional(written: Written, types: [Declared]) -> Bool {
+  // allow(may-not-terminate): `bytes.encode` refuses a type that contains itself.
+  match written {
+    :optional(_) => true
+    :boxed(inner) | :frozen(inner) => is_optional(inner, types)
+    :named(at) => match types[at].laid {
+      :wrapper(inner, _, _) | :stand_in(inner, _) => is_optional(inner, types)
+      else => false
+    }
+    else => false
+  }
+}
+
+// Replaces each of a Set's items or a Map's entries with its bytes, and sorts those.
+fn in_order(members: [[Tree]]) -> List<Tree> {
+  members.map(member => flatten(:list(copy member))).sorted().map(member => Tree.raw(member))
+}
+
+fn flatten(tree: Tree) -> List<u8> {
+  var out = List<u8>()
+  write(tree, edit out)
+  out
+}
+
+// Each part starts with its kind, and says how long it is, so no two trees are written alike.
+fn write(tree: Tree, edit out: List<u8>) {
+  match tree {
+    :absent => bytes.encode_to(("-", 0), edit out)
+    :int(number) => bytes.encode_to(("i", number), edit out)
+    :large(number) => bytes.encode_to(("u", number), edit out)
+    :f32(number) => bytes.encode_to(("f", number), edit out)
+    :f64(number) => bytes.encode_to(("d", number), edit out)
+    :raw(raw) => bytes.encode_to(("b", raw[..]), edit out)
+    :list(items) => {
+      bytes.encode_to(("l", items.size), edit out)
+      for item in items { write(item, edit out) }
+    }
+    :record(fields) => {
+      bytes.encode_to(("r", fields.map(((name, _)) => name)), edit out)
+      for (_, value) in fields { write(value, edit out) }
+    }
+    :case(name, values) => {
+      bytes.encode_to(("c", name, values.size), edit out)
+      for value in values { write(value, edit out) }
+    }
+  }
+}

@@ -1,0 +1,176 @@
+import json
+
+// With so few items, generated collections are often equal.
+type Few = red | green | blue
+
+type Labels = distinct Set<Few>
+type Shape = plain | tagged(List<Few>, Set<Few>) | counted(Map<Few, Bool>)
+type Bag { items: Set<Few> }
+
+Bag is StandIn {
+  fn stand_in(self) -> Set<Few> { @items }
+  fn from_stand_in(take items: Set<Few>) -> Bag? { Bag { items } }
+}
+
+type Draft { lists: Set<List<Few>>? }
+
+Draft is StandIn {
+  fn stand_in(self) -> Set<List<Few>>? { @lists }
+  fn from_stand_in(take lists: Set<List<Few>>?) -> Draft? { Draft { lists } }
+}
+
+data Row { tags: Set<Few>, steps: List<Few> }
+
+// Has a Set or a Map in each place that the format can have one, and lists beside them.
+data Sample {
+  renamed: Set<Few>,
+  numbers: Set<u8>,
+  rows: List<Row>,
+  nested: Map<(Few, Int), Set<Few>>,
+  pair: (List<Few>, Set<Few>),
+  array: [Set<Few>; 1],
+  maybe: Set<List<Few>>?,
+  doubly: Set<List<Few>>??,
+  boxed: Box<Set<Few>?>,
+  shared: Frozen<Set<Few>>,
+  labels: Labels,
+  bag: Bag,
+  draft: Draft?,
+  shapes: List<Shape>,
+}
+
+Sample is Bytes { renamed as "other" }
+
+// Fills every Set and Map from `members`, and every list from `steps`.
+fn sample(members: [Few], steps: [Few]) -> Sample {
+  set = Set.of(members)
+  lists = Set.of(members.map(member => [member] + steps))
+  Sample {
+    renamed: set,
+    numbers: Set.of(members.map(member => u8(Int(member)))),
+    rows: [Row { tags: set, steps }, Row { tags: Set(), steps }],
+    nested: Map.of(members, member => ((member, 0), set)),
+    pair: (steps, set),
+    array: [set],
+    maybe: lists,
+    doubly: some(some(lists)),
+    boxed: Box.of(some(set)),
+    shared: Frozen.of(set),
+    labels: Labels(set),
+    bag: Bag { items: set },
+    draft: Draft { lists },
+    shapes: [:plain, :tagged(steps, set), :counted(Map.of(members, member => (member, true)))],
+  }
+}
+
+test "the order in which a Map or a Set was filled never shows" (
+  members: List<Few>,
+  steps: List<Few>,
+) {
+  expect encode(sample(members, steps)) == encode(sample(members.sorted_by(few => few.name), steps))
+}
+
+data Small {
+  set: Set<List<Few>>?,
+  doubly: Set<List<Few>>??,
+  map: Map<Few, List<Few>>,
+  shape: Shape,
+  sets: List<Set<Few>>,
+}
+
+Small is Bytes
+
+test "values have the same bytes just if they're equal" (a: Small, b: Small) {
+  mixes = [
+    a,
+    Small { ..a, set: b.set },
+    Small { ..a, doubly: b.doubly },
+    Small { ..a, map: b.map },
+    Small { ..a, shape: b.shape },
+    Small { ..a, sets: b.sets },
+  ]
+
+  for mix in mixes { expect (encode(mix) == encode(a)) == (mix == a) }
+}
+
+test "the order of a list beside a Set, or inside one, still shows" {
+  steps: List<Few> = [:red, :blue]
+  (a, b) = (sample([:green], steps), sample([:green], steps.reversed()))
+  mixes = [
+    Sample { ..a, rows: b.rows },
+    Sample { ..a, rows: a.rows.reversed() },
+    Sample { ..a, pair: b.pair },
+    Sample { ..a, maybe: b.maybe },
+    Sample { ..a, doubly: b.doubly },
+    Sample { ..a, draft: b.draft },
+    Sample { ..a, shapes: b.shapes },
+  ]
+
+  for mix in mixes { expect encode(mix) != encode(a) }
+}
+
+test "a Map's keys stay with their values" {
+  expect encode(Map.of_pairs([(1, 2), (3, 4)])) != encode(Map.of_pairs([(1, 4), (3, 2)]))
+  expect encode(Map.of_pairs([(1, 2)])) != encode(Map.of_pairs([(2, 1)]))
+}
+
+data Newer is Bytes { tags: Set<Int>, shape: NewerShape, added: List<Int> }
+type NewerShape = plain | added(List<Int>)
+data Older is Bytes { tags: Set<Int>, shape: OlderShape, rest: bytes.Unknown }
+type OlderShape = plain | other(bytes.Unknown)
+
+fn passed_on(in_field: [Int], in_case: [Int]) -> List<u8> {
+  newer = Newer { tags: Set(), shape: :added(in_case), added: in_field }
+  encode(bytes.try_decode<Older>(bytes.encode(newer)) else panic("an Older keeps what's new"))
+}
+
+test "fields and cases that a type only passes on are kept as they are" {
+  expect passed_on([1, 2], []) != passed_on([2, 1], [])
+  expect passed_on([], [1, 2]) != passed_on([], [2, 1])
+}
+
+test "other types are written in Stet's format" (value: (Text, List<Int>, F64?)) {
+  expect encode(value) == bytes.encode(value)
+}
+
+test "a Set inside JSON is refused" {
+  expect needs_sorting(bytes.layout<List<json.AsText<List<Set<Int>>>>, Anywhere>) fails Refused {
+    ..,
+  }
+
+  expect not needs_sorting(bytes.layout<List<json.AsText<List<Int>>>, Anywhere>)
+}
+
+test "different trees are written differently" (a: Tree, b: Tree) {
+  pairs: List<Tree> = [
+    :list([a, b]),
+    :list([:list([a]), b]),
+    :list([:list([a, b])]),
+    :list([:case(0, [a]), b]),
+    :list([:case(0, [a, b])]),
+    :list([:case(1, [a, b])]),
+    :record([(0, a), (1, b)]),
+    :record([(0, a), (2, b)]),
+  ]
+
+  expect Set.of(pairs.map(flatten)).size == pairs.size
+}
+
+test "each kind of single value shows in the bytes" {
+  singles: List<Tree> = [
+    :absent,
+    :int(0),
+    :int(1),
+    :large(1 << 63),
+    :large(u64.max_value()),
+    :f32(0.0),
+    :f32(1.0),
+    :f64(0.0),
+    :f64(-0.0),
+    :raw([]),
+    :raw([0]),
+    :raw([1]),
+  ]
+
+  expect Set.of(singles.map(flatten)).size == singles.size
+}
