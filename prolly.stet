@@ -245,6 +245,9 @@ fn ProllyMap.put_unhashed(edit self, item: Item<K, V>) -> Item<K, V>? {
 
   // A key that's spelled another way may have another rank, so the old item's cuts go too.
   replaced = @remove_unhashed(item.entry().key)
+
+  // This is what `insert` needs. Without it, the search is long.
+  prove if (old @root).is_sound(@config) { @root.item_at(key, @config) is none }
   @root.insert(item, @config)
   @size += 1
   replaced

@@ -27,12 +27,23 @@ pub data Config<K, V> {
   chunk_size: ChunkSize = default_chunk_size,
 }
 
-// Orders keys by `<`, and hashes Stet's binary format with SHA-256. A Map or a Set is sorted first.
+// Orders keys by `<`, with any that hold a NaN last. It hashes Stet's binary format with SHA-256,
+// after sorting each Map and Set.
 pub fn Config.standard<K: Ordered + Bytes<Anywhere>, V: Bytes<Anywhere>>() -> Config<K, V> {
   Config { is_before: is_less, encode_key: encoding.encode, encode_value: encoding.encode }
 }
 
-fn is_less<K: Ordered>(a: K, b: K) -> Bool { a < b }
+// `<` would tie a NaN with every number, and so make them all one key. A key that holds a NaN, even
+// in a tuple or a list, is the only kind that differs from itself.
+fn is_less<K: Ordered + Bytes<Anywhere>>(a: K, b: K) -> Bool {
+  if not encoding.may_hold_nan<K> { return a < b }
+  match (a == a, b == b) {
+    (true, true) => a < b
+    (true, false) => true
+    (false, true) => false
+    (false, false) => encoding.encode(a) < encoding.encode(b)
+  }
+}
 
 fn sha256_of(message: [u8]) -> Digest { sha256.sha256(message) }
 

@@ -25,3 +25,23 @@ test "about one key in chunk_size ends a leaf, and one in chunk_size of those a 
   expect 1850 <= ranks.count(rank => rank >= 1) <= 2150
   expect 150 <= ranks.count(rank => rank >= 2) <= 250
 }
+
+test "the standard ordering is a strict one, even for keys that hold a NaN" {
+  numbers = [-F64.infinity(), -0.0, 0.0, 1.0, 0.0 / 0.0]
+  var keys: List<List<F64>> = [[]]
+  for first in numbers {
+    keys.push([first])
+    for second in numbers { keys.push([first, second]) }
+  }
+
+  for a in keys {
+    for b in keys {
+      expect not (is_less(a, b) and is_less(b, a))
+      expect (not is_less(a, b) and not is_less(b, a))
+        == (a == b or bytes.encode(a) == bytes.encode(b))
+      if is_less(a, b) {
+        expect keys.all(between => is_less(a, between) or is_less(between, b))
+      }
+    }
+  }
+}

@@ -33,6 +33,19 @@ fn needs_sorting(layout: Layout) -> Bool fails Refused {
   is_needed
 }
 
+pub const may_hold_nan<T: Bytes<Anywhere>>: Bool = may_hold_float(bytes.layout<T, Anywhere>)
+
+// A type that doesn't write all of its fields as they are may have a float among the others.
+fn may_hold_float(layout: Layout) -> Bool {
+  hides_fields = layout.types.any(type => match type.laid {
+    :record(record) => not record.skipped.is_empty()
+    :wrapper(_, _, _) => false
+    else => true
+  })
+
+  hides_fields or all_parts(layout).any(part => part is :float | :f32 | :by_hand(_) | :json_text(_))
+}
+
 // Everything that's written for a type, at any depth.
 fn all_parts(layout: Layout) -> List<Written> {
   var parts: List<Written> = [layout.root] + layout.types.flat_map(type => type.laid.parts())

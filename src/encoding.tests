@@ -174,3 +174,14 @@ test "each kind of single value shows in the bytes" {
 
   expect Set.of(singles.map(flatten)).size == singles.size
 }
+
+data Point is Bytes { x: F32 }
+data Named is Bytes { name: Text }
+data Cached { name: Text, score: F64 = 0.0 }
+Cached is Bytes { skip score }
+
+test "only a type that's sure to have no float skips the test for a NaN" {
+  expect may_hold_nan<F64> and may_hold_nan<(Int, List<F64>)> and may_hold_nan<List<Point>>
+  expect may_hold_nan<Cached> and may_hold_nan<List<Bag>>
+  expect not (may_hold_nan<Text> or may_hold_nan<(Int, List<Text>)> or may_hold_nan<Named>)
+}

@@ -66,3 +66,21 @@ test "a key's earlier spellings leave no trace" {
   for n in 0..100 { expect map.remove("Key {n}") == n }
   expect map == ProllyMap.new(map.config)
 }
+
+test "a NaN is a key of its own, after all the numbers" {
+  nan = 0.0 / 0.0
+  numbers = ProllyMap<F64, Int>.of_pairs(Config.standard(), [(1.0, 1), (2.0, 2), (3.0, 3)])
+  var map = copy numbers
+  expect map.get(nan) is none and map.remove(nan) is none
+  expect map.put(nan, 4) is none and map.put(-nan, 5) == 4
+  expect map.get(1.0) == 1 and map.scan().map(entry => entry.value) == [1, 2, 3, 5]
+  expect map.remove(nan) == 5 and map == numbers
+}
+
+test "keys that hold a NaN are told apart by the rest" {
+  nan = 0.0 / 0.0
+  pairs = [((nan, 1), 3), ((2.0, 1), 2), ((nan, 2), 4), ((1.0, 2), 1)]
+  map = ProllyMap<(F64, Int), Int>.of_pairs(Config.standard(), pairs)
+  expect map.scan().map(entry => entry.value) == [1, 2, 3, 4]
+  expect map.digest == ProllyMap.of_pairs(map.config, pairs.reversed()).digest
+}
