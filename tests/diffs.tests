@@ -1,14 +1,13 @@
 import prolly { Change, Config, DifferentConfigs, Entry, Mismatch, ProllyMap }
-import ./model { Pair, Setup, SmallRange, Step }
+import ./model { Model, Ordering, Pair, Setup, SmallKey, SmallRange, SmallValue, Step }
 
-fn plain_diff(older: Map<Int, Int>, newer: Map<Int, Int>) -> List<Change<Int, Int>> {
+fn plain_diff(older: Model, newer: Model) -> List<Change<Int, Int>> {
   var changes = List<Change<Int, Int>>()
-  for key in Set.of(older.keys() + newer.keys()).keys().sorted() {
-    match (older.get(key), newer.get(key)) {
-      (none, some(value)) => changes.push(:added(Entry { key, value }))
-      (some(value), none) => changes.push(:removed(Entry { key, value }))
-      (some(a), some(b)) if a != b =>
-        changes.push(:updated(Entry { key, value: a }, Entry { key, value: b }))
+  for place in Set.of(older.keys() + newer.keys()).keys().sorted() {
+    match (older.get(place), newer.get(place)) {
+      (none, some(after)) => changes.push(:added(after))
+      (some(before), none) => changes.push(:removed(before))
+      (some(before), some(after)) if before != after => changes.push(:updated(before, after))
       else => {}
     }
   }
@@ -19,7 +18,7 @@ fn plain_diff(older: Map<Int, Int>, newer: Map<Int, Int>) -> List<Change<Int, In
 fn expect_diffs(older: Pair, newer: Pair, range: SmallRange) {
   expected = plain_diff(older.model, newer.model)
   expect older.map.diff(newer.map, range.keys()).list()
-    == expected.filter(change => range.has(change.key()))
+    == expected.filter(change => range.has(change.key(), older.ordering))
 
   changes = older.map.diff(newer.map).list()
   expect changes == expected
@@ -34,8 +33,8 @@ test "a diff agrees with comparing each entry, and turns the old map into the ne
   second: List<Step>,
   range: SmallRange,
 ) {
-  older = Pair.of(setup.config(), first)
-  for newer in [older.after(second), Pair.of(setup.config(), second)] {
+  older = Pair.of(setup.config(), first, each(Ordering.all))
+  for newer in [older.after(second), Pair.of(setup.config(), second, older.ordering)] {
     expect_diffs(older, newer, range)
     expect_diffs(newer, older, range)
   }
@@ -48,6 +47,56 @@ test "the diff is right between any two maps of up to five keys" {
     for newer in pairs {
       expect_diffs(older, newer, SmallRange { low: :excluding(0), high: :including(3) })
     }
+  }
+}
+
+// What a change says that its key had. Only the first is sure to fit.
+type Start = as_it_is | respelled | absent | any(SmallKey, SmallValue)
+data Draft { start: Start, key: SmallKey, value: SmallValue? }
+
+fn Draft.change(self, pair: Pair) -> Change<Int, Int>? {
+  before: Entry<Int, Int>? = match @start {
+    :as_it_is => pair.entry_at(@key)
+    :respelled =>
+      pair.entry_at(@key).map(entry => Entry<Int, Int> { key: @key, value: entry.value })
+    :absent => none
+    :any(key, value) => Entry<Int, Int> { key, value }
+  }
+
+  match (before, @value.map(value => Entry<Int, Int> { key: @key, value })) {
+    (none, none) => none
+    (none, some(after)) => :added(after)
+    (some(had), none) => :removed(had)
+    (some(had), some(after)) => :updated(had, after)
+  }
+}
+
+test "apply makes each change in turn, or names the first that doesn't fit and makes none" (
+  setup: Setup,
+  steps: List<Step>,
+  drafts: List<Draft>,
+) {
+  original = Pair.of(setup.config(), steps, each(Ordering.all))
+  var expected = copy original, changes = List<Change<Int, Int>>()
+  for draft in drafts {
+    change = draft.change(expected) else continue
+    var map = copy original.map
+    if expected.entry_at(change.key()) != change.before() {
+      expect map.apply(changes + [change] + changes) fails Mismatch { index: changes.size }
+      expect map == original.map
+      continue
+    }
+
+    changes.push(change)
+    expected = expected.after([
+      match change.after() {
+        some(entry) => Step.put(entry.key, entry.value)
+        none => Step.remove(change.key())
+      },
+    ])
+
+    map.apply(changes)
+    expect map == expected.map
   }
 }
 

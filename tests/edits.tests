@@ -1,10 +1,11 @@
 import prolly { Config, Digest, ProllyMap }
-import ./model { Pair, Setup, Step }
+import ./model { Ordering, Pair, Setup, Step }
 
 fn expect_agreement(pair: Pair) {
   expect pair.map.size == pair.model.size and pair.map.is_empty() == pair.model.is_empty()
   for key in -1..=48 {
-    expect pair.map.get(key) == pair.model.get(key) and pair.map.has(key) == pair.model.has(key)
+    value = pair.entry_at(key)?.value
+    expect pair.map.get(key) == value and pair.map.has(key) == (value is not none)
   }
 
   chunks = model.chunks_of(pair.model, pair.map.config)
@@ -15,7 +16,7 @@ test "every version keeps its entries, in the tree that's built from them alone"
   setup: Setup,
   steps: List<Step>,
 ) {
-  var versions: List<Pair> = [Pair.of(setup.config(), [])]
+  var versions: List<Pair> = [Pair.of(setup.config(), [], each(Ordering.all))]
   for at, step in steps { versions.push(versions[at].after([step])) }
   for version in versions { expect_agreement(version) }
 }
@@ -24,10 +25,13 @@ test "a map that's built at once is the same as one that was edited" (
   setup: Setup,
   steps: List<Step>,
 ) {
-  pair = Pair.of(setup.config(), steps)
-  stale = pair.model.map((key, _) => (key, -1))
-  built = ProllyMap.of_pairs(setup.config(), stale + pair.model.map((key, value) => (key, value)))
-  expect_agreement(Pair { map: built, model: pair.model })
+  pair = Pair.of(setup.config(), steps, each(Ordering.all))
+
+  // Each key is first given another value, in each of its spellings.
+  stale = List.filled_by(48, key => (key, -1)).filter(((key, _)) => pair.entry_at(key) is not none)
+  fresh = pair.model.map((_, entry) => (entry.key, entry.value))
+  built = ProllyMap.of_pairs(pair.map.config, stale + fresh)
+  expect_agreement(Pair { ..pair, map: built })
   expect built == pair.map
 }
 
@@ -47,7 +51,7 @@ fn constant_hash(_message: [u8], byte: u8) -> Digest { [byte; 32] }
 
 test "a useless hash loses no entry" (byte: u8, steps: List<Step>) {
   config = Config<Int, Int> { ..Config.standard(), hash: constant_hash(_, byte), chunk_size: 2 }
-  expect_agreement(Pair.of(config, steps))
+  expect_agreement(Pair.of(config, steps, each(Ordering.all)))
 }
 
 test "the largest chunk size gives one leaf" {

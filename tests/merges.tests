@@ -1,5 +1,5 @@
-import prolly { Conflict, DifferentConfigs, ProllyMap }
-import ./model { Pair, Setup, Step }
+import prolly { Conflict, DifferentConfigs, Entry, ProllyMap }
+import ./model { Model, Ordering, Pair, Setup, Step }
 
 // Gives each kind of answer, and depends on which side is which.
 fn resolve(conflict: Conflict<Int, Int>) -> Int? {
@@ -13,25 +13,31 @@ fn resolve(conflict: Conflict<Int, Int>) -> Int? {
 }
 
 fn expect_merge(base: Pair, ours: Pair, theirs: Pair) {
-  var expected = Map<Int, Int>(), conflicts = List<Conflict<Int, Int>>()
-  for key in 0..48 {
-    sides = Conflict<Int, Int> {
-      key,
-      base: base.model.get(key),
-      ours: ours.model.get(key),
-      theirs: theirs.model.get(key),
-    }
-
-    var edits = [sides.ours, sides.theirs].filter(value => value != sides.base)
+  var expected = Model(), conflicts = List<Conflict<Int, Int>>()
+  for place in Set.of(base.model.keys() + ours.model.keys() + theirs.model.keys()).keys().sorted() {
+    [original, our_entry, their_entry] = [base, ours, theirs].map(
+      side => copy side.model.get(place)
+    ) else panic("there are three sides")
+    var edits = [our_entry, their_entry].filter(entry => entry != original)
     edits.dedup()
-    if edits.size == 2 { conflicts.push(sides) }
     kept = match edits {
-      [] => sides.base
+      [] => original
       [only] => only
-      else => resolve(sides)
+      else => {
+        key = (our_entry else their_entry else panic("two removals are one edit")).key
+        conflict = Conflict<Int, Int> {
+          key,
+          base: original?.value,
+          ours: our_entry?.value,
+          theirs: their_entry?.value,
+        }
+
+        conflicts.push(conflict)
+        resolve(conflict).map(value => Entry { key, value })
+      }
     }
 
-    if kept is some(value) { expected[key] = value }
+    if kept is some(entry) { expected[place] = entry }
   }
 
   var asked = List<Conflict<Int, Int>>()
@@ -52,7 +58,7 @@ test "a merge agrees with merging each entry" (
   our_steps: List<Step>,
   their_steps: List<Step>,
 ) {
-  base = Pair.of(setup.config(), start)
+  base = Pair.of(setup.config(), start, each(Ordering.all))
   (ours, theirs) = (base.after(our_steps), base.after(their_steps))
   expect_merge(base, ours, theirs)
   expect_merge(base, theirs, ours)
@@ -63,6 +69,20 @@ test "each mix of edits to one key merges, whichever side changed more" {
   key = each(0..5)
   empty = Pair.of(Setup { salt: 0, chunk_size: 2 }.config(), [])
   steps: List<Step> = [:remove(key), :put(key, 0), :put(key, 1), :put(key, 2)]
+  states = steps.map(step => empty.after([step]))
+  for base in states {
+    for ours in states {
+      for theirs in states {
+        expect_merge(base, ours.after([:fill(10, 14)]), theirs)
+        expect_merge(base, ours, theirs.after([:fill(10, 14)]))
+      }
+    }
+  }
+}
+
+test "each mix of spellings and values of one key merges, whichever side changed more" {
+  empty = Pair.of(Setup { salt: u8(each(0..3)), chunk_size: 2 }.config(), [], :neighbors_tied)
+  steps: List<Step> = [:remove(4), :put(4, 0), :put(5, 0), :put(4, 1), :put(5, 1)]
   states = steps.map(step => empty.after([step]))
   for base in states {
     for ours in states {

@@ -23,12 +23,36 @@ pub fn Setup.config(self) -> Config<Int, Int> {
 
 fn salted(message: [u8], salt: u8) -> Digest { sha256.hmac_bytes([salt], message) }
 
-// A map, and a plain Map that has had the same edits.
-pub data Pair { map: ProllyMap<Int, Int>, model: Map<Int, Int> = Map() }
+pub type Ordering = natural | reversed | neighbors_tied | strangers_tied
 
-pub fn Pair.of(config: Config<Int, Int>, steps: [Step]) -> Pair {
-  Pair { map: ProllyMap.new(config) }.after(steps)
+// Keys are ordered by their places, so those that share one are spellings of the same key.
+pub fn Ordering.place(self, key: Int) -> Int {
+  match self {
+    :natural => key
+    :reversed => -key
+    :neighbors_tied => key.floor_div(2)
+    :strangers_tied => (7 * key).floor_mod(17)
+  }
 }
+
+fn is_before(a: Int, b: Int, ordering: Ordering) -> Bool { ordering.place(a) < ordering.place(b) }
+
+// The entry at each place.
+pub type Model = Map<Int, Entry<Int, Int>>
+
+// A map, and a plain Map that has had the same edits.
+pub data Pair { map: ProllyMap<Int, Int>, ordering: Ordering, model: Model = Map() }
+
+pub fn Pair.of(
+  take config: Config<Int, Int>,
+  steps: [Step],
+  ordering: Ordering = :natural,
+) -> Pair {
+  if ordering is not :natural { config.is_before = is_before(_, _, ordering) }
+  Pair { map: ProllyMap.new(config), ordering }.after(steps)
+}
+
+pub fn Pair.entry_at(self, key: Int) -> Entry<Int, Int>? { @model.get(@ordering.place(key)) }
 
 pub fn Pair.after(self, steps: [Step]) -> Pair {
   var pair = self
@@ -45,11 +69,13 @@ pub fn Pair.after(self, steps: [Step]) -> Pair {
 }
 
 fn Pair.put(edit self, key: Int, value: Int) {
-  expect @map.put(key, value) == @model.get(key)
-  @model[key] = value
+  expect @map.put(key, value) == @entry_at(key)?.value
+  @model[@ordering.place(key)] = Entry { key, value }
 }
 
-fn Pair.remove(edit self, key: Int) { expect @map.remove(key) == @model.swap_remove(key) }
+fn Pair.remove(edit self, key: Int) {
+  expect @map.remove(key) == @model.swap_remove(@ordering.place(key))?.value
+}
 
 // A map for each set of the first `count` keys. The bits of its position say which keys it has.
 pub fn subsets(config: Config<Int, Int>, count: Size) -> List<Pair> {
@@ -59,8 +85,8 @@ pub fn subsets(config: Config<Int, Int>, count: Size) -> List<Pair> {
   })
 }
 
-pub fn entries_of(model: Map<Int, Int>) -> List<Entry<Int, Int>> {
-  model.keys().sorted().map(key => Entry { key, value: model[key] })
+pub fn entries_of(model: Model) -> List<Entry<Int, Int>> {
+  model.keys().sorted().map(place => model[place])
 }
 
 pub type Edge = open | including(SmallKey) | excluding(SmallKey)
@@ -78,20 +104,21 @@ fn Edge.bound(self) -> Bound<Int> {
   }
 }
 
-pub fn SmallRange.has(self, key: Int) -> Bool {
+pub fn SmallRange.has(self, key: Int, ordering: Ordering) -> Bool {
+  place = ordering.place(key)
   least = match @low {
-    :open => key
-    :including(low) => low
-    :excluding(low) => low + 1
+    :open => place
+    :including(low) => ordering.place(low)
+    :excluding(low) => ordering.place(low) + 1
   }
 
   most = match @high {
-    :open => key
-    :including(high) => high
-    :excluding(high) => high - 1
+    :open => place
+    :including(high) => ordering.place(high)
+    :excluding(high) => ordering.place(high) - 1
   }
 
-  least <= key <= most
+  least <= place <= most
 }
 
 // An entry or a chunk, and the rank of the key that ends it.
@@ -99,7 +126,7 @@ data Part { digest: Digest, rank: Int }
 
 // Builds the tree from nothing, by cutting the sorted entries into leaves, the leaves into
 // branches, and so on until one chunk is left.
-pub fn chunks_of(model: Map<Int, Int>, config: Config<Int, Int>) -> List<ChunkInfo> {
+pub fn chunks_of(model: Model, config: Config<Int, Int>) -> List<ChunkInfo> {
   var parts = entries_of(model).map(entry => part_of(entry, config))
   var chunks = List<ChunkInfo>(), level = 0
   loop {

@@ -1,8 +1,8 @@
 import prolly { Config, Entry, KeyRange, ProllyMap }
-import ./model { Pair, Setup, SmallRange, Step }
+import ./model { Ordering, Pair, Setup, SmallRange, Step }
 
 fn expect_scans(pair: Pair, range: SmallRange) {
-  expected = model.entries_of(pair.model).filter(entry => range.has(entry.key))
+  expected = model.entries_of(pair.model).filter(entry => range.has(entry.key, pair.ordering))
   expect pair.map.scan(range.keys()).map(entry => copy entry) == expected
   expect pair.map.scan(range.keys(), :descending).map(entry => copy entry) == expected.reversed()
 }
@@ -12,12 +12,12 @@ test "a scan gives the entries in its range, in order" (
   steps: List<Step>,
   range: SmallRange,
 ) {
-  expect_scans(Pair.of(setup.config(), steps), range)
+  expect_scans(Pair.of(setup.config(), steps, each(Ordering.all)), range)
 }
 
 test "a range may start and end on any key or between two, and may be backward" {
   config = Setup { salt: u8(each(0..4)), chunk_size: 2 }.config()
-  pair = Pair.of(config, List.filled_by(10, n => Step.put(2 * n + 1, 0)))
+  pair = Pair.of(config, List.filled_by(10, n => Step.put(2 * n + 1, 0)), each(Ordering.all))
   var edges: List<model.Edge> = [:open]
   for key in 0..=20 { edges += [:including(key), :excluding(key)] }
   for low in edges {
