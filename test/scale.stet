@@ -32,6 +32,10 @@ fn without(manifest: Manifest, name: Str) -> Manifest {
   edited
 }
 
+fn around(name: Str) -> KeyRange<Text> {
+  KeyRange { low: :including(name), high: :including(name) }
+}
+
 fn measure(size: Size) -> List<Timing> {
   files = List.filled_by(size, n => (path(n), n))
   start = Clock.monotonic()
@@ -64,10 +68,23 @@ fn measure(size: Size) -> List<Timing> {
     timed("scan", at => {
       check(base.scan(KeyRange { low: :including(names[at]) }).first()?.key == names[at], "scan")
     }),
+    timed("range", at => {
+      check(base.scan(around(names[at]), :ascending).count() == 1, "range")
+      check(base.scan(around(names[at]), :descending).count() == 1, "range")
+    }),
+    timed("range diff", at => {
+      expected = Int(not thinned.has(names[at]))
+      check(base.diff(thinned, around(names[at])).count() == expected, "range diff")
+    }),
     timed("diff", at => check(grown.diff(shrunk[at]).count() == 2, "diff")),
     timed("merge", at => {
       merged = prolly.merge(base, grown, shrunk[at], _ => panic("the edits don't conflict"))
       check(merged.size == size and merged.has("README") and not merged.has(names[at]), "merge")
+    }),
+    timed("lopsided merge", at => {
+      (ours, theirs) = if at % 2 == 0 { (grown, thinned) } else { (thinned, grown) }
+      merged = prolly.merge(base, ours, theirs, _ => panic("the edits don't conflict"))
+      check(merged.size == thinned.size + 1, "lopsided merge")
     }),
   ]
 }
