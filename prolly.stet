@@ -34,7 +34,12 @@ pub type ProllyMap<K: Copy + Owned, V: Copy + Owned> {
   claim every pub method { identical(@config, old @config) }
 
 // True of every map whose config has a proper ordering.
-pub spec fn ProllyMap.is_valid(self) -> Bool { @root.is_sound(@config) and @root.digest == @digest }
+pub spec fn ProllyMap.is_valid(self) -> Bool { @is_sound() and @root.digest == @digest }
+
+// What holds between the edits of a batch, while the digests are out of date.
+spec fn ProllyMap.is_sound(self) -> Bool { @root.is_sound(@config) and @size == @root.items().size }
+
+pub spec fn ProllyMap.entries(self) -> [Entry<K, V>] { @root.items().map(item => item.entry()) }
 
 pub spec fn ProllyMap.entry_at(self, key: K) -> Entry<K, V>? {
   (try @root.item_at(key, @config)).entry()
@@ -56,6 +61,27 @@ pub spec fn ProllyMap.is_edit_of(
       identical(@entry_at(other), before.entry_at(other))
     }
   }
+}
+
+// `entries` lists just what lookups find, once each and in key order, and `size` counts them.
+pub proof fn entries_are_the_contents<K: Copy + Owned, V: Copy + Owned>(map: ProllyMap<K, V>) {
+  spec entries = map.entries()
+
+  require map.is_valid()
+
+  claim map.size == entries.size
+  claim every j in 0..entries.size {
+    every i in 0..j { map.config.is_before(entries[i].key, entries[j].key) }
+  }
+
+  claim every entry in entries { identical(map.entry_at(entry.key), some(entry)) }
+  claim every key: K {
+    if map.entry_at(key) is some(found) {
+      any entry in entries { identical(entry, found) }
+    }
+  }
+
+  tree.items_are_the_contents(map.root, map.config)
 }
 
 // History independence: maps with the same config and entries have the same chunks and root digest.
@@ -99,7 +125,11 @@ pub fn ProllyMap.of_pairs(take config: Config<K, V>, pairs: [(K, V)]) -> ProllyM
   map
 }
 
-pub fn ProllyMap.is_empty(self) -> Bool { @size == 0 }
+pub fn ProllyMap.is_empty(self) -> Bool {
+  claim if @is_valid() { result == @entries().is_empty() }
+
+  @size == 0
+}
 
 pub fn ProllyMap.get(self, key: K) -> read V? {
   from self
@@ -182,7 +212,7 @@ pub fn ProllyMap.apply(edit self, changes: [Change<K, V>]) fails Mismatch {
 
   var edited = copy self
   for index, change in changes {
-    invariant if @is_valid() { edited.root.is_sound(@config) }
+    invariant if @is_valid() { edited.is_sound() }
 
     found = match change.after() {
       some(entry) => edited.put_unhashed(Item.new(entry, @config))
@@ -237,42 +267,51 @@ fn ProllyMap.put_unhashed(edit self, item: Item<K, V>) -> Item<K, V>? {
   spec key = item.entry().key
 
   claim identical(@config, old @config)
-  claim if (old @root).is_sound(@config) and item.is_fresh(@config) {
-    @root.is_sound(@config)
+  claim if (old self).is_sound() and item.is_fresh(@config) {
+    @is_sound()
       and @root.is_edit_of(old @root, key, item, @config)
       and identical(result, (old @root).item_at(key, @config))
   }
 
   // A key that's spelled another way may have another rank, so the old item's cuts go too.
   replaced = @remove_unhashed(item.entry().key)
-
-  // This is what `insert` needs. Without it, the search is long.
-  prove if (old @root).is_sound(@config) { @root.item_at(key, @config) is none }
+  spec without = @root
   @root.insert(item, @config)
   @size += 1
+  proof if (old self).is_sound() and item.is_fresh(@config) {
+    prove without.is_sound(@config) and without.item_at(key, @config) is none
+    prove @root.is_canonical(@config) and @root.is_edit_of(without, key, item, @config)
+    tree.edit_shows_in_size(@root, without, key, item, @config)
+  }
+
   replaced
 }
 
 fn ProllyMap.remove_unhashed(edit self, key: K) -> Item<K, V>? {
   claim identical(@config, old @config)
-  claim if (old @root).is_sound(@config) {
-    @root.is_sound(@config)
+  claim if (old self).is_sound() {
+    @is_sound()
       and @root.is_edit_of(old @root, key, none, @config)
       and identical(result, (old @root).item_at(key, @config))
   }
 
-  proof if @root.is_sound(@config) { tree.spelling_is_ignored(@root, key, @config) }
+  proof if @is_sound() { tree.spelling_is_ignored(@root, key, @config) }
   item: Item<K, V> = try @root.find(key, @config)
   @root.remove(key, @config)
   @size -= 1
+  proof if (old self).is_sound() {
+    tree.edit_shows_in_size(@root, old @root, key, none, @config)
+  }
+
   item
 }
 
 fn ProllyMap.rehash(edit self) {
   claim identical(@config, old @config)
-  claim if (old @root).is_sound(@config) { @is_valid() and @root.searches_like(old @root, @config) }
+  claim if (old self).is_sound() { @is_valid() and @root.searches_like(old @root, @config) }
 
   @digest = @root.rehash(@config)
+  proof if (old self).is_sound() { tree.same_items_same_size(@root, old @root, @config) }
 }
 
 // A leaf is at level 0, and its size counts its entries. A branch's counts its children.

@@ -27,3 +27,11 @@ pub fn two_routes(pairs: [(Int, Int)], first: Int, second: Int) -> (Digest, Dige
   proof prolly.same_entries_same_tree(direct, roundabout)
   (direct.digest, roundabout.digest)
 }
+
+// The harm in a wrong size: a map says that it's empty, though it has a key.
+pub fn is_empty_with_a_key(map: ProllyMap<Int, Int>, key: Int) -> Bool {
+  claim if map.is_valid() { not result }
+
+  proof if map.is_valid() { prolly.entries_are_the_contents(map) }
+  map.is_empty() and map.has(key)
+}

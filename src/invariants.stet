@@ -53,7 +53,7 @@ spec fn cut_slot<K: Copy + Owned, V: Copy + Owned>(cuts: [K], key: K, config: Co
   cuts.size
 }
 
-spec fn items_ascend<K: Copy + Owned, V: Copy + Owned>(
+pub spec fn items_ascend<K: Copy + Owned, V: Copy + Owned>(
   items: [Item<K, V>],
   config: Config<K, V>,
 ) -> Bool {

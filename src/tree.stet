@@ -6,7 +6,7 @@
 // An edit only clears the digests on its path, and `rehash` fills them in. So a batch of edits
 // hashes each chunk once.
 
-part invariants, uniqueness
+part contents, invariants, uniqueness
 
 import ./config { Config, Digest, Kind }
 
