@@ -114,15 +114,37 @@ pub fn ProllyMap.new(take config: Config<K, V>) -> ProllyMap<K, V> {
 // This hashes each chunk once, so it's faster than a `put` for each.
 pub fn ProllyMap.of_pairs(take config: Config<K, V>, pairs: [(K, V)]) -> ProllyMap<K, V> {
   claim identical(result.config, config)
-  claim if tree.is_order(config) { result.is_valid() }
+  claim if tree.is_order(config) {
+    result.is_valid() and every key: K {
+      identical(result.entry_at(key), last_entry(pairs, key, config))
+    }
+  }
 
   var map = ProllyMap.new(config)
-  for (key, value) in pairs {
+  for done, (key, value) in pairs {
+    invariant if tree.is_order(map.config) { map.is_sound() }
+    invariant if tree.is_order(map.config) {
+      every other: K {
+        identical(map.entry_at(other), last_entry(pairs[..done], other, map.config))
+      }
+    }
+
     _ = map.put_unhashed(Item.new(Entry { key, value }, map.config))
   }
 
   map.rehash()
   map
+}
+
+// The last of the pairs that has this key, in any spelling.
+pub spec fn last_entry<K: Copy + Owned, V: Copy + Owned>(
+  pairs: [(K, V)],
+  key: K,
+  config: Config<K, V>,
+) -> Entry<K, V>? {
+  (spelling, value) = try pairs.last()
+  if tree.ties(spelling, key, config) { return Entry { key: spelling, value } }
+  last_entry(pairs[..pairs.size - 1], key, config)
 }
 
 pub fn ProllyMap.is_empty(self) -> Bool {
@@ -209,10 +231,32 @@ Mismatch is Shown {
 // or that entry is missing, this fails and leaves the map as it was.
 pub fn ProllyMap.apply(edit self, changes: [Change<K, V>]) fails Mismatch {
   claim if fails { identical(self, old self) }
+  claim if (old self).is_valid() and succeeds {
+    (every at in 0..changes.size { (old self).fits(changes, at) }) and every key: K {
+      identical(@entry_at(key), (old self).entry_after(changes, key))
+    }
+  }
+
+  // It only refuses a list for a change that doesn't fit, and names the first.
+  claim if (old self).is_valid() and fails Mismatch { index } {
+    index < changes.size
+      and not (old self).fits(changes, index)
+      and every at in 0..index { (old self).fits(changes, at) }
+  }
 
   var edited = copy self
   for index, change in changes {
+    invariant identical(edited.config, @config)
     invariant if @is_valid() { edited.is_sound() }
+    invariant if @is_valid() {
+      every at in 0..index { @fits(changes, at) }
+    }
+
+    invariant if @is_valid() {
+      every key: K {
+        identical(edited.entry_at(key), @entry_after(changes[..index], key))
+      }
+    }
 
     found = match change.after() {
       some(entry) => edited.put_unhashed(Item.new(entry, @config))
@@ -225,11 +269,35 @@ pub fn ProllyMap.apply(edit self, changes: [Change<K, V>]) fails Mismatch {
       else => false
     }
 
+    prove if @is_valid() {
+      identical(found?.entry(), @entry_after(changes[..index], change.key()))
+    }
+
+    prove if @is_valid() { is_expected == @fits(changes, index) }
     if not is_expected { fail Mismatch { index } }
   }
 
   edited.rehash()
   self = edited
+}
+
+// What the last of the changes to a key leaves it with, or else what it has in this map.
+pub spec fn ProllyMap.entry_after(self, changes: [Change<K, V>], key: K) -> Entry<K, V>? {
+  last = changes.last() else return @entry_at(key)
+  if tree.ties(last.key(), key, @config) { return last.after() }
+  @entry_after(changes[..changes.size - 1], key)
+}
+
+// The change at this position starts from what the earlier ones leave its key with, byte for byte.
+pub spec fn ProllyMap.fits(self, changes: [Change<K, V>], at: Int) -> Bool {
+  require 0 <= at < changes.size
+
+  match (@entry_after(changes[..at], changes[at].key()), changes[at].before()) {
+    (some(found), some(named)) => @config.encode_key(found.key) == @config.encode_key(named.key)
+      and @config.encode_value(found.value) == @config.encode_value(named.value)
+    (none, none) => true
+    else => false
+  }
 }
 
 // Combines the edits that `ours` and `theirs` have each made since `base`. For each key that they
