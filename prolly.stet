@@ -173,6 +173,15 @@ pub fn ProllyMap.scan(
   take range: KeyRange<K> = KeyRange {},
   direction: Direction = :ascending,
 ) -> Scan<K, V> {
+  spec in_range = @entries().filter(entry => (old range).has(entry.key, @config))
+
+  claim if @is_valid() { result.is_valid() }
+  claim identical(
+    result.remaining(),
+    if direction is :ascending { in_range } else { in_range.reversed() },
+  )
+
+  proof walk.entries_follow_items(@root.items(), range, @config)
   walk.start(@root, @config, range, direction)
 }
 

@@ -1,6 +1,6 @@
 // Generic code is proved for the types that it's given. This file gives it Int keys and values,
 // with any config. Nothing imports it.
-import ./prolly { Change, Config, Digest, ProllyMap }
+import ./prolly { Change, Config, Digest, Direction, Entry, KeyRange, ProllyMap }
 
 pub fn use_each_method(config: Config<Int, Int>, key: Int, changes: [Change<Int, Int>]) -> Bool {
   var map = ProllyMap.of_pairs(config, [(key, 0)])
@@ -34,4 +34,19 @@ pub fn is_empty_with_a_key(map: ProllyMap<Int, Int>, key: Int) -> Bool {
 
   proof if map.is_valid() { prolly.entries_are_the_contents(map) }
   map.is_empty() and map.has(key)
+}
+
+// A loop over a scan gets exactly the entries in its range, in order.
+pub fn scanned(
+  map: ProllyMap<Int, Int>,
+  range: KeyRange<Int>,
+  direction: Direction,
+) -> List<Entry<Int, Int>> {
+  spec in_range = map.entries().filter(entry => range.has(entry.key, map.config))
+
+  claim if map.is_valid() {
+    result == if direction is :ascending { in_range } else { in_range.reversed() }
+  }
+
+  map.scan(range, direction).map(entry => copy entry)
 }

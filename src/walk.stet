@@ -1,5 +1,7 @@
 // Goes through the part of a tree that's in a range of keys.
 
+part walk_terms
+
 import ./config { Config }
 import ./tree { Chunk, Entry, Item }
 
@@ -49,12 +51,30 @@ pub fn start<K: Copy + Owned, V: Copy + Owned>(
   take range: KeyRange<K>,
   direction: Direction,
 ) -> Scan<K, V> {
+  claim if root.is_ordered(config) { result.is_valid() }
+  claim identical(result.items_left(), within(root.items(), range, config))
+
   Scan { config, range, direction, items: [], unopened: [root] }
 }
 
 pub Scan<K, V> is Iterator {
   fn next(edit self) -> read Entry<K, V>? {
-    while @next_chunk() is not none { @open_chunk() }
+    claim if (old self).is_valid() {
+      @is_valid() and match result {
+        some(entry) => identical((old self).remaining(), [entry] + @remaining())
+        none => (old self).remaining().is_empty() and @remaining().is_empty()
+      }
+    }
+
+    while @next_chunk() is not none {
+      invariant @direction == old @direction
+      invariant if (old self).is_valid() {
+        @is_valid() and identical(@items_left(), (old self).items_left())
+      }
+
+      @open_chunk()
+    }
+
     (try @pop_item()).entry()
   }
 }
@@ -82,20 +102,73 @@ internal fn Scan.skip_chunk(edit self) { _ = @unopened.pop() }
 
 // Replaces the next chunk with those of its parts that may be in the range.
 internal fn Scan.open_chunk(edit self) {
+  proved require @items.is_empty()
+  claim identical(@config, old @config)
+    and identical(@range, old @range)
+    and @direction == old @direction
+  claim if (old self).is_valid() {
+    @is_valid() and identical(@items_left(), (old self).items_left())
+  }
+
   chunk = @unopened.pop() else panic("a chunk comes next")
+  spec below = stacked_items(@unopened, @direction)
+  prove identical(
+    stacked_items(old @unopened, @direction),
+    if @direction is :ascending { chunk.items() + below } else { below + chunk.items() },
+  )
+
   match chunk.body {
     :leaf(items) => {
       first = items.partition_point(item => @range.starts_after(item.entry().key, @config))
       rest = items[first..]
       @items =
         rest[..rest.partition_point(item => not @range.ends_before(item.entry().key, @config))]
+      proof if (old self).is_valid() {
+        prove chunk.is_ordered(@config)
+        prove every i in 0..items.size {
+          @range.starts_after(items[i].entry().key, @config) == (i < first)
+        }
+
+        prove every i in first..items.size {
+          @range.ends_before(items[i].entry().key, @config) == (i >= first + @items.size)
+        }
+
+        range_is_a_run(items, first, first + @items.size, @range, @config)
+        prove identical(within(chunk.items(), @range, @config), @items)
+      }
     }
     :branch(cuts, children) => {
       first = cuts.partition_point(cut => @range.starts_after(cut, @config))
       last = cuts.partition_point(cut => not @range.ends_before(cut, @config))
+      proof if (old self).is_valid() {
+        range_skips_children(chunk, cuts, children, first, last, @range, @config)
+      }
+
       match @direction {
-        :ascending => for at in reverse first..=last { @unopened.push(children[at]) }
-        :descending => for at in first..=last { @unopened.push(children[at]) }
+        :ascending => for at in reverse first..last + 1 {
+          invariant if (old self).is_valid() { @is_valid() }
+          invariant if (old self).is_valid() and first <= last {
+            identical(
+              stacked_items(@unopened, :ascending),
+              tree.items_of(children[at..last + 1]) + below,
+            )
+          }
+
+          invariant if first > last { identical(stacked_items(@unopened, :ascending), below) }
+
+          @unopened.push(children[at])
+        }
+        :descending => for at in first..last + 1 {
+          invariant if (old self).is_valid() { @is_valid() }
+          invariant if (old self).is_valid() {
+            identical(
+              stacked_items(@unopened, :descending),
+              below + tree.items_of(children[first..at]),
+            )
+          }
+
+          @unopened.push(children[at])
+        }
       }
     }
   }

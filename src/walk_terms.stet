@@ -1,0 +1,133 @@
+// The terms that a scan's claims are written in, and some lemmas about them.
+
+part of walk
+
+pub spec fn KeyRange.has<K: Copy + Owned, V: Copy + Owned>(
+  self,
+  key: K,
+  config: Config<K, V>,
+) -> Bool {
+  is_past_low = match @low {
+    :unbounded => true
+    :including(low) => not config.is_before(key, low)
+    :excluding(low) => config.is_before(low, key)
+  }
+
+  is_short_of_high = match @high {
+    :unbounded => true
+    :including(high) => not config.is_before(high, key)
+    :excluding(high) => config.is_before(key, high)
+  }
+
+  is_past_low and is_short_of_high
+}
+
+pub spec fn within<K: Copy + Owned, V: Copy + Owned>(
+  items: [Item<K, V>],
+  range: KeyRange<K>,
+  config: Config<K, V>,
+) -> [Item<K, V>] {
+  items.filter(item => range.has(item.entry().key, config))
+}
+
+// The entries that a scan has yet to give, in the order that it gives them.
+pub spec fn Scan.remaining(self) -> [Entry<K, V>] {
+  entries = @items_left().map(item => item.entry())
+  if @direction is :ascending { entries } else { entries.reversed() }
+}
+
+// Their items, in key order.
+internal spec fn Scan.items_left(self) -> [Item<K, V>] {
+  waiting = within(stacked_items(@unopened, @direction), @range, @config)
+  if @direction is :ascending { @items + waiting } else { waiting + @items }
+}
+
+spec fn stacked_items<K: Copy + Owned, V: Copy + Owned>(
+  stack: [read Chunk<K, V>],
+  direction: Direction,
+) -> [Item<K, V>] {
+  top = stack.last() else return []
+  below = stacked_items(stack[..stack.size - 1], direction)
+  if direction is :ascending { top.items() + below } else { below + top.items() }
+}
+
+// True of every scan of a valid map.
+pub spec fn Scan.is_valid(self) -> Bool {
+  tree.is_order(@config) and every chunk in @unopened { chunk.is_ordered(@config) }
+}
+
+// In a sorted leaf, the items in a range are next to each other.
+proof fn range_is_a_run<K: Copy + Owned, V: Copy + Owned>(
+  items: [Item<K, V>],
+  from: Int,
+  to: Int,
+  range: KeyRange<K>,
+  config: Config<K, V>,
+) {
+  require 0 <= from <= to <= items.size
+  require every i in 0..items.size { range.has(items[i].entry().key, config) == (from <= i < to) }
+  claim identical(within(items, range, config), items[from..to])
+
+  prove identical(items, items[..from] + items[from..to] + items[to..])
+  prove within(items[..from], range, config).is_empty()
+  prove within(items[to..], range, config).is_empty()
+  prove identical(within(items[from..to], range, config), items[from..to])
+}
+
+// The children before `first` and after `last` have nothing in the range.
+proof fn range_skips_children<K: Copy + Owned, V: Copy + Owned>(
+  chunk: Chunk<K, V>,
+  cuts: [K],
+  children: [Chunk<K, V>],
+  first: Int,
+  last: Int,
+  range: KeyRange<K>,
+  config: Config<K, V>,
+) {
+  require chunk.is_ordered(config), chunk.is_branch_of(cuts, children)
+  require 0 <= first <= cuts.size, 0 <= last <= cuts.size
+  require first == 0 or range.starts_after(cuts[first - 1], config)
+  require last == cuts.size or range.ends_before(cuts[last], config)
+  claim identical(
+    within(chunk.items(), range, config),
+    within(tree.items_of(children[first..max(first, last + 1)]), range, config),
+  )
+
+  end = max(first, last + 1)
+  (earlier, later) = (tree.items_of(children[..first]), tree.items_of(children[end..]))
+  prove identical(children, children[..first] + children[first..end] + children[end..])
+  prove identical(chunk.items(), earlier + tree.items_of(children[first..end]) + later)
+  prove every item in earlier { not range.has(item.entry().key, config) } by {
+    if first > 0 {
+      tree.cut_divides_items(chunk, cuts, children, first - 1, config)
+    }
+  }
+
+  prove every item in later { not range.has(item.entry().key, config) } by {
+    if last < cuts.size {
+      tree.cut_divides_items(chunk, cuts, children, end - 1, config)
+      prove not config.is_before(cuts[end - 1], cuts[last])
+      prove config.is_before(cuts[last], item.entry().key)
+    }
+  }
+
+  prove within(earlier, range, config).is_empty() and within(later, range, config).is_empty()
+}
+
+pub proof fn entries_follow_items<K: Copy + Owned, V: Copy + Owned>(
+  items: [Item<K, V>],
+  range: KeyRange<K>,
+  config: Config<K, V>,
+) {
+  decreases items.size
+  claim identical(
+    within(items, range, config).map(item => item.entry()),
+    items.map(item => item.entry()).filter(entry => range.has(entry.key, config)),
+  )
+
+  if items.size > 0 {
+    last = items.size - 1
+    entries_follow_items(items[..last], range, config)
+    prove identical(items, items[..last] + [items[last]])
+  }
+}
