@@ -176,6 +176,7 @@ pub fn ProllyMap.scan(
   spec in_range = @entries().filter(entry => (old range).has(entry.key, @config))
 
   claim if @is_valid() { result.is_valid() }
+  claim result.goes_by(@config, range, direction)
   claim identical(
     result.remaining(),
     if direction is :ascending { in_range } else { in_range.reversed() },
@@ -217,12 +218,20 @@ DifferentConfigs is Shown {
   }
 }
 
+// Both maps are valid, and have the same config.
+pub spec fn ProllyMap.goes_with(self, other: ProllyMap<K, V>) -> Bool {
+  @is_valid() and other.is_valid() and identical(@config, other.config)
+}
+
 // Returns an iterator over the changes that turn this map into `newer`, within a range of keys.
 pub fn ProllyMap.diff(
   self,
   newer: ProllyMap<K, V>,
   take range: KeyRange<K> = KeyRange {},
 ) -> Diff<K, V> fails DifferentConfigs {
+  claim fails == (@config != newer.config)
+  claim if succeeds and @goes_with(newer) { result.is_valid() and result.goes_by(@config) }
+
   if @config != newer.config { fail DifferentConfigs {} }
   diffs.between(@scan(range), newer.scan(range), @config)
 }
@@ -318,20 +327,52 @@ pub fn merge<K: Copy + Owned, V: Copy + Owned, E>(
   theirs: ProllyMap<K, V>,
   resolve: fn(Conflict<K, V>) -> V? fails E,
 ) -> ProllyMap<K, V> fails DifferentConfigs | E {
+  spec are_valid = base.goes_with(ours) and base.goes_with(theirs)
+
+  claim (fails DifferentConfigs) == (base.config != ours.config or base.config != theirs.config)
+
+  // So all that's proved of a map goes on holding after a merge, whatever the hash and the
+  // resolver.
+  claim if succeeds and are_valid { result.is_valid() and identical(result.config, base.config) }
+
   // The side with fewer changes is replayed on the other, whose chunks are kept without being read.
   replays_ours = diffs.is_shorter(base.diff(ours), base.diff(theirs))
   (kept, replayed) = if replays_ours { (theirs, ours) } else { (ours, theirs) }
+  prove if are_valid { base.goes_with(kept) and base.goes_with(replayed) }
+  prove if are_valid { kept.is_sound() }
   var merged = copy kept, changes = base.diff(replayed)
+  prove if are_valid { changes.is_valid() }
   while diffs.next_items(edit changes) is some((before, after)) {
+    invariant if are_valid {
+      identical(merged.config, base.config) and changes.goes_by(base.config)
+    }
+
+    invariant if are_valid { merged.is_sound() and changes.is_valid() }
+
     key = (after else before else panic("a change has an item")).entry().key
     other = kept.root.find(key, base.config)
+    prove if are_valid { identical(other, kept.root.item_at(key, base.config)) }
+    prove if are_valid {
+      tree.is_fresh(other, base.config) and tree.is_fresh(after, base.config)
+    }
+
     (our_item, their_item) = if replays_ours { (after, other) } else { (other, after) }
     settled = merges.settle(before, our_item, their_item, base.config, resolve)
+    prove if are_valid { tree.is_fresh(settled, base.config) }
     if settled?.digest == other?.digest { continue }
 
-    _ = match settled {
-      some(item) => merged.put_unhashed(item)
-      none => merged.remove_unhashed(key)
+    prove if are_valid { merged.is_sound() }
+    prove if are_valid { tree.is_fresh(settled, merged.config) }
+    match settled {
+      some(item) => {
+        prove if are_valid { item.is_fresh(merged.config) }
+        _ = merged.put_unhashed(item)
+        prove if are_valid { merged.is_sound() }
+      }
+      none => {
+        _ = merged.remove_unhashed(key)
+        prove if are_valid { merged.is_sound() }
+      }
     }
   }
 

@@ -1,6 +1,6 @@
 // Generic code is proved for the types that it's given. This file gives it Int keys and values,
 // with any config. Nothing imports it.
-import ./prolly { Change, Config, Digest, Direction, Entry, KeyRange, ProllyMap }
+import ./prolly { Change, Config, Conflict, Digest, Direction, Entry, KeyRange, ProllyMap }
 
 pub fn use_each_method(config: Config<Int, Int>, key: Int, changes: [Change<Int, Int>]) -> Bool {
   var map = ProllyMap.of_pairs(config, [(key, 0)])
@@ -49,4 +49,36 @@ pub fn scanned(
   }
 
   map.scan(range, direction).map(entry => copy entry)
+}
+
+// History independence goes on after a merge: whatever else has the same entries has its digest.
+pub fn merged_like<E>(
+  base: ProllyMap<Int, Int>,
+  ours: ProllyMap<Int, Int>,
+  theirs: ProllyMap<Int, Int>,
+  resolve: fn(Conflict<Int, Int>) -> Int? fails E,
+) -> ProllyMap<Int, Int> {
+  claim if succeeds and base.goes_with(ours) and base.goes_with(theirs) {
+    every other: ProllyMap<Int, Int> {
+      if other.is_valid()
+          and identical(other.config, base.config)
+          and every key: Int { other.entry_at(key) == result.entry_at(key) } {
+        other.digest == result.digest
+      }
+    }
+  }
+
+  merged = prolly.merge(base, ours, theirs, resolve)
+  prove every other: ProllyMap<Int, Int> {
+    if merged.is_valid()
+        and other.is_valid()
+        and identical(other.config, merged.config)
+        and every key: Int { other.entry_at(key) == merged.entry_at(key) } {
+      other.digest == merged.digest
+    }
+  } by {
+    prolly.same_entries_same_tree(other, merged)
+  }
+
+  merged
 }

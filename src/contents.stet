@@ -324,3 +324,23 @@ pub proof fn same_items_same_size<K: Copy + Owned, V: Copy + Owned>(
   items_are_the_contents(b, config)
   sizes_match(a.items(), b.items(), none, config)
 }
+
+pub spec fn are_fresh<K: Copy + Owned, V: Copy + Owned>(
+  items: [Item<K, V>],
+  config: Config<K, V>,
+) -> Bool {
+  every item in items { item.is_fresh(config) }
+}
+
+pub proof fn items_are_fresh<K: Copy + Owned, V: Copy + Owned>(
+  chunk: Chunk<K, V>,
+  config: Config<K, V>,
+) {
+  require chunk.is_sound(config)
+  claim are_fresh(chunk.items(), config)
+
+  items_are_the_contents(chunk, config)
+  prove every item in chunk.items() { item.is_fresh(config) } by {
+    prove identical(chunk.item_at(item.entry().key, config), some(item))
+  }
+}

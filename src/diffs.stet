@@ -38,6 +38,13 @@ pub type Diff<K: Copy + Owned, V: Copy + Owned> {
   newer: Scan<K, V>,
 }
 
+// True of every diff of two valid maps.
+pub spec fn Diff.is_valid(self) -> Bool {
+  @older.ascends_by(@config) and @newer.ascends_by(@config)
+}
+
+pub spec fn Diff.goes_by(self, config: Config<K, V>) -> Bool { identical(@config, config) }
+
 // The two scans have to be ascending, and over the same range.
 pub fn between<K: Copy + Owned, V: Copy + Owned>(
   take older: Scan<K, V>,
@@ -74,6 +81,12 @@ pub fn is_shorter<K: Copy + Owned, V: Copy + Owned>(
 pub fn next_items<K: Copy + Owned, V: Copy + Owned>(
   edit diff: Diff<K, V>,
 ) -> (read Item<K, V>?, read Item<K, V>?)? {
+  claim identical(diff.config, old diff.config)
+  claim if (old diff).is_valid() { diff.is_valid() }
+  claim if (old diff).is_valid() and result is some((before, after)) {
+    tree.is_fresh(before, diff.config) and tree.is_fresh(after, diff.config)
+  }
+
   diff.skip_shared()
   (is_older_next, is_newer_next) = match (diff.older.next_item(), diff.newer.next_item()) {
     (none, none) => return none
@@ -93,7 +106,13 @@ pub fn next_items<K: Copy + Owned, V: Copy + Owned>(
 // Advances until each side is at its end, or at an item that the other isn't at. The higher chunk
 // is opened first, since the other may be one of its parts.
 fn Diff.skip_shared(edit self) {
+  claim identical(@config, old @config)
+  claim if (old self).is_valid() { @is_valid() }
+
   loop {
+    invariant identical(@config, old @config)
+    invariant if (old self).is_valid() { @is_valid() }
+
     match (@older.next_chunk(), @newer.next_chunk()) {
       (some(a), some(b)) if a.digest == b.digest => {
         @older.skip_chunk()

@@ -227,6 +227,13 @@ pub spec fn Item.is_fresh(self, config: Config<K, V>) -> Bool {
     and @digest == config.entry_digest(key, config.encode_value(@entry().value))
 }
 
+pub spec fn is_fresh<K: Copy + Owned, V: Copy + Owned>(
+  item: Item<K, V>?,
+  config: Config<K, V>,
+) -> Bool {
+  if item is some(held) { held.is_fresh(config) } else { true }
+}
+
 // This tree has the items of `before`, except that `key` has `item`.
 pub spec fn Chunk.is_edit_of(
   self,

@@ -29,6 +29,10 @@ pub fn settle<K: Copy + Owned, V: Copy + Owned, E>(
   config: Config<K, V>,
   resolve: fn(Conflict<K, V>) -> V? fails E,
 ) -> Item<K, V>? fails E {
+  claim if succeeds and tree.is_fresh(ours, config) and tree.is_fresh(theirs, config) {
+    tree.is_fresh(result, config)
+  }
+
   match choose(base?.digest, ours?.digest, theirs?.digest) {
     :ours => try ours
     :theirs => try theirs

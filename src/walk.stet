@@ -51,9 +51,15 @@ pub fn start<K: Copy + Owned, V: Copy + Owned>(
   take range: KeyRange<K>,
   direction: Direction,
 ) -> Scan<K, V> {
-  claim if root.is_ordered(config) { result.is_valid() }
+  claim if root.is_sound(config) { result.is_valid() }
   claim identical(result.items_left(), within(root.items(), range, config))
 
+  proof if root.is_sound(config) {
+    tree.items_are_fresh(root, config)
+    part_is_fresh(root.items(), range, config)
+  }
+
+  prove identical(stacked_items([root], direction), root.items())
   Scan { config, range, direction, items: [], unopened: [root] }
 }
 
@@ -86,6 +92,16 @@ internal fn Scan.next_item(self) -> read Item<K, V>? {
 
 // Returns what `next_item` would, and moves past it.
 internal fn Scan.pop_item(edit self) -> read Item<K, V>? {
+  claim @is_like(old self) and identical(result, (old self).next_item())
+  claim if (old self).is_valid() { @is_valid() }
+  claim match result {
+    none => identical(self, old self)
+    some(item) => identical(
+      (old self).items_left(),
+      if @direction is :ascending { [item] + @items_left() } else { @items_left() + [item] },
+    )
+  }
+
   items = @items
   if items.is_empty() { return none }
   last = items.size - 1
@@ -98,16 +114,22 @@ internal fn Scan.next_chunk(self) -> read Chunk<K, V>? {
   if @items.is_empty() { @unopened.last() } else { none }
 }
 
-internal fn Scan.skip_chunk(edit self) { _ = @unopened.pop() }
+internal fn Scan.skip_chunk(edit self) {
+  claim @is_like(old self)
+  claim if (old self).is_valid() { @is_valid() }
+  claim if (old self).next_chunk() is some(chunk) and @direction is :ascending {
+    identical((old self).items_left(), within(chunk.items(), @range, @config) + @items_left())
+  }
+
+  _ = @unopened.pop()
+}
 
 // Replaces the next chunk with those of its parts that may be in the range.
 internal fn Scan.open_chunk(edit self) {
   proved require @items.is_empty()
-  claim identical(@config, old @config)
-    and identical(@range, old @range)
-    and @direction == old @direction
-  claim if (old self).is_valid() {
-    @is_valid() and identical(@items_left(), (old self).items_left())
+  claim @is_like(old self)
+  claim if (old self).has_ordered_chunks() {
+    @has_ordered_chunks() and identical(@items_left(), (old self).items_left())
   }
 
   chunk = @unopened.pop() else panic("a chunk comes next")
@@ -123,7 +145,7 @@ internal fn Scan.open_chunk(edit self) {
       rest = items[first..]
       @items =
         rest[..rest.partition_point(item => not @range.ends_before(item.entry().key, @config))]
-      proof if (old self).is_valid() {
+      proof if (old self).has_ordered_chunks() {
         prove chunk.is_ordered(@config)
         prove every i in 0..items.size {
           @range.starts_after(items[i].entry().key, @config) == (i < first)
@@ -140,14 +162,14 @@ internal fn Scan.open_chunk(edit self) {
     :branch(cuts, children) => {
       first = cuts.partition_point(cut => @range.starts_after(cut, @config))
       last = cuts.partition_point(cut => not @range.ends_before(cut, @config))
-      proof if (old self).is_valid() {
+      proof if (old self).has_ordered_chunks() {
         range_skips_children(chunk, cuts, children, first, last, @range, @config)
       }
 
       match @direction {
         :ascending => for at in reverse first..last + 1 {
-          invariant if (old self).is_valid() { @is_valid() }
-          invariant if (old self).is_valid() and first <= last {
+          invariant if (old self).has_ordered_chunks() { @has_ordered_chunks() }
+          invariant if (old self).has_ordered_chunks() and first <= last {
             identical(
               stacked_items(@unopened, :ascending),
               tree.items_of(children[at..last + 1]) + below,
@@ -159,8 +181,8 @@ internal fn Scan.open_chunk(edit self) {
           @unopened.push(children[at])
         }
         :descending => for at in first..last + 1 {
-          invariant if (old self).is_valid() { @is_valid() }
-          invariant if (old self).is_valid() {
+          invariant if (old self).has_ordered_chunks() { @has_ordered_chunks() }
+          invariant if (old self).has_ordered_chunks() {
             identical(
               stacked_items(@unopened, :descending),
               below + tree.items_of(children[first..at]),

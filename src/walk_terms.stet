@@ -53,7 +53,31 @@ spec fn stacked_items<K: Copy + Owned, V: Copy + Owned>(
 
 // True of every scan of a valid map.
 pub spec fn Scan.is_valid(self) -> Bool {
+  @has_ordered_chunks() and tree.are_fresh(@items_left(), @config)
+}
+
+internal spec fn Scan.has_ordered_chunks(self) -> Bool {
   tree.is_order(@config) and every chunk in @unopened { chunk.is_ordered(@config) }
+}
+
+pub spec fn Scan.goes_by(
+  self,
+  config: Config<K, V>,
+  range: KeyRange<K>,
+  direction: Direction,
+) -> Bool {
+  identical(@config, config) and identical(@range, range) and @direction == direction
+}
+
+// This scan has the config, range and direction of `other`.
+internal spec fn Scan.is_like(self, other: Scan<K, V>) -> Bool {
+  identical(@config, other.config)
+    and identical(@range, other.range)
+    and @direction == other.direction
+}
+
+internal spec fn Scan.ascends_by(self, config: Config<K, V>) -> Bool {
+  @is_valid() and @direction is :ascending and identical(@config, config)
 }
 
 // In a sorted leaf, the items in a range are next to each other.
@@ -130,4 +154,13 @@ pub proof fn entries_follow_items<K: Copy + Owned, V: Copy + Owned>(
     entries_follow_items(items[..last], range, config)
     prove identical(items, items[..last] + [items[last]])
   }
+}
+
+proof fn part_is_fresh<K: Copy + Owned, V: Copy + Owned>(
+  items: [Item<K, V>],
+  range: KeyRange<K>,
+  config: Config<K, V>,
+) {
+  require tree.are_fresh(items, config)
+  claim tree.are_fresh(within(items, range, config), config)
 }
