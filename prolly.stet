@@ -2,6 +2,8 @@
 
 pub module
 
+part src/map_lemmas
+
 import ./src/config as configs
 import ./src/diffs
 import ./src/merges
@@ -176,7 +178,6 @@ pub fn ProllyMap.scan(
   spec in_range = @entries().filter(entry => (old range).has(entry.key, @config))
 
   claim if @is_valid() { result.is_valid() }
-  claim result.goes_by(@config, range, direction)
   claim identical(
     result.remaining(),
     if direction is :ascending { in_range } else { in_range.reversed() },
@@ -223,6 +224,31 @@ pub spec fn ProllyMap.goes_with(self, other: ProllyMap<K, V>) -> Bool {
   @is_valid() and other.is_valid() and identical(@config, other.config)
 }
 
+// No digest in this map is also in the other for different contents.
+pub spec fn ProllyMap.never_collides_with(self, other: ProllyMap<K, V>) -> Bool {
+  tree.never_collide(@root, other.root)
+}
+
+// There's one change for each key in the range whose entry differs in `newer`, and they're in
+// order.
+pub spec fn ProllyMap.differs_by(
+  self,
+  changes: [Change<K, V>],
+  newer: ProllyMap<K, V>,
+  range: KeyRange<K>,
+) -> Bool {
+  diffs.changes_ascend(changes, @config)
+    and (every change in changes {
+      range.has(change.key(), @config)
+        and change.is_between(@entry_at(change.key()), newer.entry_at(change.key()))
+    })
+    and every key: K {
+      if range.has(key, @config) and not identical(@entry_at(key), newer.entry_at(key)) {
+        diffs.has_key(changes, key, @config)
+      }
+    }
+}
+
 // Returns an iterator over the changes that turn this map into `newer`, within a range of keys.
 pub fn ProllyMap.diff(
   self,
@@ -231,9 +257,16 @@ pub fn ProllyMap.diff(
 ) -> Diff<K, V> fails DifferentConfigs {
   claim fails == (@config != newer.config)
   claim if succeeds and @goes_with(newer) { result.is_valid() and result.goes_by(@config) }
+  claim if succeeds and @goes_with(newer) { @differs_by(result.remaining(), newer, range) }
+  claim if succeeds and @goes_with(newer) and @never_collides_with(newer) { result.is_exact() }
 
   if @config != newer.config { fail DifferentConfigs {} }
-  diffs.between(@scan(range), newer.scan(range), @config)
+  proof if @goes_with(newer) {
+    prove @root.is_sound(@config) and newer.root.is_sound(@config)
+    comparing_entries_gives_the_diff(self, newer, range)
+  }
+
+  diffs.between(@root, newer.root, @config, range)
 }
 
 // The change at this position in a list doesn't start from what the map has for its key.

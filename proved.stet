@@ -82,3 +82,28 @@ pub fn merged_like<E>(
 
   merged
 }
+
+// A loop over a diff gets just what comparing entry by entry finds.
+pub fn diffed(
+  older: ProllyMap<Int, Int>,
+  newer: ProllyMap<Int, Int>,
+  range: KeyRange<Int>,
+) -> List<Change<Int, Int>> {
+  claim if succeeds and older.goes_with(newer) and older.never_collides_with(newer) {
+    older.differs_by(result, newer, range)
+  }
+
+  diff = older.diff(newer, range)
+  spec expected = diff.remaining()
+  spec is_exact = diff.is_exact()
+  var changes = List<Change<Int, Int>>()
+  for change in diff {
+    invariant if is_exact {
+      _rest.is_exact() and identical(changes + _rest.remaining(), expected)
+    }
+
+    changes.push(change)
+  }
+
+  changes
+}

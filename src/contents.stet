@@ -344,3 +344,36 @@ pub proof fn items_are_fresh<K: Copy + Owned, V: Copy + Owned>(
     prove identical(chunk.item_at(item.entry().key, config), some(item))
   }
 }
+
+// `part` is this chunk, or one that's below it.
+pub spec fn Chunk.contains(self, part: Chunk<K, V>) -> Bool {
+  identical(self, part)
+    or (@body is :branch(_, children) and any child in children { child.contains(part) })
+}
+
+// Where the two lists have the same digest, they have the same entry.
+pub spec fn items_never_collide<K: Copy + Owned, V: Copy + Owned>(
+  items: [Item<K, V>],
+  others: [Item<K, V>],
+) -> Bool {
+  every item in items {
+    every other in others {
+      if item.digest == other.digest { identical(item.entry(), other.entry()) }
+    }
+  }
+}
+
+// Where the two trees have the same digest, they have the same contents. That's what skipping
+// trusts.
+pub spec fn never_collide<K: Copy + Owned, V: Copy + Owned>(
+  one: Chunk<K, V>,
+  other: Chunk<K, V>,
+) -> Bool {
+  items_never_collide(one.items(), other.items()) and every a: Chunk<K, V> {
+    every b: Chunk<K, V> {
+      if one.contains(a) and other.contains(b) and a.digest == b.digest {
+        identical(a.items(), b.items())
+      }
+    }
+  }
+}

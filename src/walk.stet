@@ -52,6 +52,7 @@ pub fn start<K: Copy + Owned, V: Copy + Owned>(
   direction: Direction,
 ) -> Scan<K, V> {
   claim if root.is_sound(config) { result.is_valid() }
+  claim every part: Chunk<K, V> { result.may_reach(part) == root.contains(part) }
   claim identical(result.items_left(), within(root.items(), range, config))
 
   proof if root.is_sound(config) {
@@ -93,6 +94,7 @@ internal fn Scan.next_item(self) -> read Item<K, V>? {
 // Returns what `next_item` would, and moves past it.
 internal fn Scan.pop_item(edit self) -> read Item<K, V>? {
   claim @is_like(old self) and identical(result, (old self).next_item())
+  claim @reaches_no_more_than(old self)
   claim if (old self).is_valid() { @is_valid() }
   claim match result {
     none => identical(self, old self)
@@ -111,14 +113,19 @@ internal fn Scan.pop_item(edit self) -> read Item<K, V>? {
 
 // Returns none if an item comes next, or nothing does.
 internal fn Scan.next_chunk(self) -> read Chunk<K, V>? {
+  claim if result is some(chunk) { @may_reach(chunk) }
+  claim if result is none and @direction is :ascending {
+    identical(@next_item(), @items_left().first())
+  }
+
   if @items.is_empty() { @unopened.last() } else { none }
 }
 
 internal fn Scan.skip_chunk(edit self) {
-  claim @is_like(old self)
+  claim @is_like(old self) and @reaches_no_more_than(old self)
   claim if (old self).is_valid() { @is_valid() }
   claim if (old self).next_chunk() is some(chunk) and @direction is :ascending {
-    identical((old self).items_left(), within(chunk.items(), @range, @config) + @items_left())
+    identical((old self).items_left(), @share_of(chunk) + @items_left())
   }
 
   _ = @unopened.pop()
@@ -127,7 +134,7 @@ internal fn Scan.skip_chunk(edit self) {
 // Replaces the next chunk with those of its parts that may be in the range.
 internal fn Scan.open_chunk(edit self) {
   proved require @items.is_empty()
-  claim @is_like(old self)
+  claim @is_like(old self) and @reaches_no_more_than(old self)
   claim if (old self).has_ordered_chunks() {
     @has_ordered_chunks() and identical(@items_left(), (old self).items_left())
   }
@@ -166,8 +173,15 @@ internal fn Scan.open_chunk(edit self) {
         range_skips_children(chunk, cuts, children, first, last, @range, @config)
       }
 
+      prove every child in children {
+        every part: Chunk<K, V> {
+          if child.contains(part) { (old self).may_reach(part) }
+        }
+      }
+
       match @direction {
         :ascending => for at in reverse first..last + 1 {
+          invariant @reaches_no_more_than(old self)
           invariant if (old self).has_ordered_chunks() { @has_ordered_chunks() }
           invariant if (old self).has_ordered_chunks() and first <= last {
             identical(
@@ -181,6 +195,7 @@ internal fn Scan.open_chunk(edit self) {
           @unopened.push(children[at])
         }
         :descending => for at in first..last + 1 {
+          invariant @reaches_no_more_than(old self)
           invariant if (old self).has_ordered_chunks() { @has_ordered_chunks() }
           invariant if (old self).has_ordered_chunks() {
             identical(

@@ -42,6 +42,11 @@ internal spec fn Scan.items_left(self) -> [Item<K, V>] {
   if @direction is :ascending { @items + waiting } else { waiting + @items }
 }
 
+// The items of a chunk that are in this scan's range.
+internal spec fn Scan.share_of(self, chunk: Chunk<K, V>) -> [Item<K, V>] {
+  within(chunk.items(), @range, @config)
+}
+
 spec fn stacked_items<K: Copy + Owned, V: Copy + Owned>(
   stack: [read Chunk<K, V>],
   direction: Direction,
@@ -60,13 +65,24 @@ internal spec fn Scan.has_ordered_chunks(self) -> Bool {
   tree.is_order(@config) and every chunk in @unopened { chunk.is_ordered(@config) }
 }
 
-pub spec fn Scan.goes_by(
-  self,
-  config: Config<K, V>,
-  range: KeyRange<K>,
-  direction: Direction,
-) -> Bool {
-  identical(@config, config) and identical(@range, range) and @direction == direction
+// The chunk is one that the scan has yet to open or skip, or is below such a one.
+internal spec fn Scan.may_reach(self, part: Chunk<K, V>) -> Bool {
+  any chunk in @unopened { chunk.contains(part) }
+}
+
+internal spec fn Scan.reaches_no_more_than(self, other: Scan<K, V>) -> Bool {
+  every part: Chunk<K, V> {
+    if @may_reach(part) { other.may_reach(part) }
+  }
+}
+
+// An ascending scan could get here from `earlier`.
+internal spec fn Scan.follows(self, earlier: Scan<K, V>) -> Bool {
+  passed = earlier.items_left().size - @items_left().size
+  @is_like(earlier)
+    and @reaches_no_more_than(earlier)
+    and passed >= 0
+    and identical(@items_left(), earlier.items_left()[passed..])
 }
 
 // This scan has the config, range and direction of `other`.
@@ -163,4 +179,40 @@ proof fn part_is_fresh<K: Copy + Owned, V: Copy + Owned>(
 ) {
   require tree.are_fresh(items, config)
   claim tree.are_fresh(within(items, range, config), config)
+}
+
+pub proof fn range_keeps_order<K: Copy + Owned, V: Copy + Owned>(
+  items: [Item<K, V>],
+  range: KeyRange<K>,
+  config: Config<K, V>,
+) {
+  spec kept = within(items, range, config)
+
+  require tree.is_order(config), tree.items_ascend(items, config)
+  decreases items.size
+
+  claim tree.items_ascend(kept, config)
+  claim every key: K {
+    identical(
+      tree.look_up(kept, key, config),
+      if range.has(key, config) { tree.look_up(items, key, config) } else { none },
+    )
+  }
+
+  if items.size == 0 { return }
+  (first, rest) = (items[0], within(items[1..], range, config))
+  range_keeps_order(items[1..], range, config)
+  prove identical(items, [first] + items[1..])
+  prove every item in rest { config.is_before(first.entry().key, item.entry().key) }
+  prove every key: K {
+    if tree.ties(first.entry().key, key, config) {
+      range.has(key, config) == range.has(first.entry().key, config)
+    }
+  }
+
+  if range.has(first.entry().key, config) {
+    prove identical(kept, [first] + rest) and identical(kept[1..], rest)
+  } else {
+    prove identical(kept, rest)
+  }
 }
