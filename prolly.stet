@@ -351,6 +351,32 @@ pub spec fn ProllyMap.fits(self, changes: [Change<K, V>], at: Int) -> Bool {
   }
 }
 
+// `apply` accepts a full diff, and ends with the entries of the new map.
+pub proof fn full_diff_applies<K: Copy + Owned, V: Copy + Owned>(
+  older: ProllyMap<K, V>,
+  newer: ProllyMap<K, V>,
+  changes: [Change<K, V>],
+) {
+  require older.goes_with(newer), older.differs_by(changes, newer, KeyRange {})
+  claim every at in 0..changes.size { older.fits(changes, at) }
+  claim every key: K {
+    identical(older.entry_after(changes, key), newer.entry_at(key))
+  }
+
+  prove every at in 0..changes.size { older.fits(changes, at) } by {
+    diff_applies_so_far(older, newer, changes, at, changes[at].key())
+    prove not diffs.has_key(changes[..at], changes[at].key(), older.config)
+    prove identical(older.entry_after(changes[..at], changes[at].key()), changes[at].before())
+  }
+
+  prove every key: K {
+    identical(older.entry_after(changes, key), newer.entry_at(key))
+  } by {
+    diff_applies_so_far(older, newer, changes, changes.size, key)
+    prove identical(changes[..changes.size], changes)
+  }
+}
+
 // Combines the edits that `ours` and `theirs` have each made since `base`. For each key that they
 // changed differently, in key order, `resolve` returns the value to keep, or none to remove the
 // key. If it fails, so does the merge.

@@ -1,6 +1,8 @@
 // Generic code is proved for the types that it's given. This file gives it Int keys and values,
 // with any config. Nothing imports it.
-import ./prolly { Change, Config, Conflict, Digest, Direction, Entry, KeyRange, ProllyMap }
+import ./prolly {
+  Change, Config, Conflict, Digest, Direction, Entry, KeyRange, Mismatch, ProllyMap,
+}
 
 pub fn use_each_method(config: Config<Int, Int>, key: Int, changes: [Change<Int, Int>]) -> Bool {
   var map = ProllyMap.of_pairs(config, [(key, 0)])
@@ -89,6 +91,7 @@ pub fn diffed(
   newer: ProllyMap<Int, Int>,
   range: KeyRange<Int>,
 ) -> List<Change<Int, Int>> {
+  claim fails == (older.config != newer.config)
   claim if succeeds and older.goes_with(newer) and older.never_collides_with(newer) {
     older.differs_by(result, newer, range)
   }
@@ -106,4 +109,21 @@ pub fn diffed(
   }
 
   changes
+}
+
+// Applying a full diff to the old map is never refused, and gives the new one.
+pub fn patched(older: ProllyMap<Int, Int>, newer: ProllyMap<Int, Int>) -> ProllyMap<Int, Int> {
+  spec are_comparable = older.goes_with(newer) and older.never_collides_with(newer)
+
+  claim if are_comparable { never fails Mismatch }
+  claim if succeeds and are_comparable {
+    result.digest == newer.digest and every key: Int { result.entry_at(key) == newer.entry_at(key) }
+  }
+
+  changes = diffed(older, newer, KeyRange {})
+  proof if are_comparable { prolly.full_diff_applies(older, newer, changes) }
+  var map = copy older
+  map.apply(changes)
+  proof if are_comparable { prolly.same_entries_same_tree(map, newer) }
+  map
 }
