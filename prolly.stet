@@ -39,7 +39,10 @@ pub type ProllyMap<K: Copy + Owned, V: Copy + Owned> {
 pub spec fn ProllyMap.is_valid(self) -> Bool { @is_sound() and @root.digest == @digest }
 
 // What holds between the edits of a batch, while the digests are out of date.
-spec fn ProllyMap.is_sound(self) -> Bool { @root.is_sound(@config) and @size == @root.items().size }
+spec fn ProllyMap.is_sound(self) -> Bool {
+  opaque
+  @root.is_sound(@config) and @size == @root.items().size
+}
 
 pub spec fn ProllyMap.entries(self) -> [Entry<K, V>] { @root.items().map(item => item.entry()) }
 
@@ -226,6 +229,7 @@ pub spec fn ProllyMap.goes_with(self, other: ProllyMap<K, V>) -> Bool {
 
 // No digest in this map is also in the other for different contents.
 pub spec fn ProllyMap.never_collides_with(self, other: ProllyMap<K, V>) -> Bool {
+  opaque
   tree.never_collide(@root, other.root)
 }
 
@@ -377,6 +381,35 @@ pub proof fn full_diff_applies<K: Copy + Owned, V: Copy + Owned>(
   }
 }
 
+// The three maps that a merge is given.
+pub spec data Sides<K: Copy + Owned, V: Copy + Owned> {
+  base: ProllyMap<K, V>,
+  ours: ProllyMap<K, V>,
+  theirs: ProllyMap<K, V>,
+}
+
+pub spec fn Sides.are_valid(self) -> Bool { @base.goes_with(@ours) and @base.goes_with(@theirs) }
+
+pub spec fn Sides.are_comparable(self) -> Bool {
+  @are_valid()
+    and @base.never_collides_with(@ours)
+    and @base.never_collides_with(@theirs)
+    and @ours.never_collides_with(@theirs)
+}
+
+pub spec fn Sides.conflict_at(self, key: K) -> Conflict<K, V>? {
+  merges.conflict_between(@base.entry_at(key), @ours.entry_at(key), @theirs.entry_at(key))
+}
+
+pub spec fn Sides.unopposed_at(self, key: K) -> Entry<K, V>? {
+  merges.unopposed(@base.entry_at(key), @ours.entry_at(key), @theirs.entry_at(key))
+}
+
+// This map's entry for `key` has the digest of `spelling` with `value`, or neither is there.
+pub spec fn ProllyMap.has_answer(self, key: K, spelling: K, value: V?) -> Bool {
+  merges.is_answer(@root.item_at(key, @config), spelling, value, @config)
+}
+
 // Combines the edits that `ours` and `theirs` have each made since `base`. For each key that they
 // changed differently, in key order, `resolve` returns the value to keep, or none to remove the
 // key. If it fails, so does the merge.
@@ -386,60 +419,128 @@ pub fn merge<K: Copy + Owned, V: Copy + Owned, E>(
   theirs: ProllyMap<K, V>,
   resolve: fn(Conflict<K, V>) -> V? fails E,
 ) -> ProllyMap<K, V> fails DifferentConfigs | E {
-  spec are_valid = base.goes_with(ours) and base.goes_with(theirs)
+  spec sides = Sides { base, ours, theirs }
 
   claim (fails DifferentConfigs) == (base.config != ours.config or base.config != theirs.config)
 
   // So all that's proved of a map goes on holding after a merge, whatever the hash and the
   // resolver.
-  claim if succeeds and are_valid { result.is_valid() and identical(result.config, base.config) }
+  claim if succeeds and sides.are_valid() {
+    result.is_valid() and identical(result.config, base.config)
+  }
 
-  // The side with fewer changes is replayed on the other, whose chunks are kept without being read.
-  replays_ours = diffs.is_shorter(base.diff(ours), base.diff(theirs))
-  (kept, replayed) = if replays_ours { (theirs, ours) } else { (ours, theirs) }
-  prove if are_valid { base.goes_with(kept) and base.goes_with(replayed) }
-  prove if are_valid { kept.is_sound() }
-  var merged = copy kept, changes = base.diff(replayed)
-  prove if are_valid { changes.is_valid() }
-  while diffs.next_items(edit changes) is some((before, after)) {
-    invariant if are_valid {
-      identical(merged.config, base.config) and changes.goes_by(base.config)
+  // Nobody's edit is lost, unless the resolver was asked about that key.
+  claim if succeeds and sides.are_comparable() {
+    every key: K {
+      if sides.conflict_at(key) is none { identical(result.entry_at(key), sides.unopposed_at(key)) }
     }
+  }
 
-    invariant if are_valid { merged.is_sound() and changes.is_valid() }
-
-    key = (after else before else panic("a change has an item")).entry().key
-    other = kept.root.find(key, base.config)
-    prove if are_valid { identical(other, kept.root.item_at(key, base.config)) }
-    prove if are_valid {
-      tree.is_fresh(other, base.config) and tree.is_fresh(after, base.config)
-    }
-
-    (our_item, their_item) = if replays_ours { (after, other) } else { (other, after) }
-    settled = merges.settle(before, our_item, their_item, base.config, resolve)
-    prove if are_valid { tree.is_fresh(settled, base.config) }
-    if settled?.digest == other?.digest { continue }
-
-    prove if are_valid { merged.is_sound() }
-    prove if are_valid { tree.is_fresh(settled, merged.config) }
-    match settled {
-      some(item) => {
-        prove if are_valid { item.is_fresh(merged.config) }
-        _ = merged.put_unhashed(item)
-        prove if are_valid { merged.is_sound() }
-      }
-      none => {
-        _ = merged.remove_unhashed(key)
-        prove if are_valid { merged.is_sound() }
+  // The resolver answered each conflict, and its answer was kept.
+  claim if succeeds and sides.are_comparable() {
+    every key: K {
+      if sides.conflict_at(key) is some(conflict) {
+        merges.answer_to(conflict, resolve) is some(answer)
+          and result.has_answer(key, conflict.key, answer)
       }
     }
   }
 
+  // The side with fewer changes is replayed on the other, whose chunks are kept without being read.
+  replays_ours = diffs.is_shorter(base.diff(ours), base.diff(theirs))
+  (kept, replayed) = if replays_ours { (theirs, ours) } else { (ours, theirs) }
+  prove if sides.are_valid() { base.goes_with(kept) and base.goes_with(replayed) }
+  prove if sides.are_valid() { kept.is_sound() }
+  var merged = copy kept, changes = base.diff(replayed)
+  prove if sides.are_valid() { changes.is_valid() }
+  prove if sides.are_comparable() { changes.is_exact() }
+  proof if sides.are_comparable() { replay_starts(sides, replays_ours, changes.remaining()) }
+  spec var pending = changes.remaining()
+  while diffs.next_items(edit changes) is some((before, after)) {
+    invariant if sides.are_valid() {
+      identical(merged.config, base.config) and changes.goes_by(base.config)
+    }
+
+    invariant if sides.are_valid() { merged.is_sound() and changes.is_valid() }
+    invariant if sides.are_comparable() {
+      changes.is_exact() and identical(pending, changes.remaining())
+    }
+
+    invariant if sides.are_comparable() { sides.is_under_way(merged, replays_ours, pending) }
+    invariant if sides.are_comparable() {
+      every each: K {
+        if sides.conflict_at(each) is some(conflict)
+            and not diffs.has_key(pending, each, base.config) {
+          merges.answer_to(conflict, resolve) is some(answer)
+            and merged.has_answer(each, conflict.key, answer)
+        }
+      }
+    }
+
+    prove if sides.are_valid() { tree.is_fresh(before, base.config) }
+    key = (after else before else panic("a change has an item")).entry().key
+    other = kept.root.find(key, base.config)
+    prove if sides.are_valid() { identical(other, kept.root.item_at(key, base.config)) }
+    prove if sides.are_valid() {
+      tree.is_fresh(other, base.config) and tree.is_fresh(after, base.config)
+    }
+
+    (our_item, their_item) = if replays_ours { (after, other) } else { (other, after) }
+    proof if sides.are_comparable() {
+      prove identical(key, pending[0].key())
+      change_has_the_items(sides, replays_ours, merged, pending, before, our_item, their_item)
+    }
+
+    settled = merges.settle(before, our_item, their_item, base.config, resolve)
+    prove if sides.are_valid() { tree.is_fresh(settled, base.config) }
+    spec earlier = merged
+    prove if sides.are_valid() { merged.is_sound() and tree.is_fresh(settled, merged.config) }
+    prove if sides.are_comparable() { tree.is_for(settled, key, merged.config) }
+    if settled?.digest != other?.digest {
+      merged.set_unhashed(key, settled)
+      prove if sides.are_valid() { merged.is_sound() }
+      prove if sides.are_comparable() {
+        merged.root.is_edit_of(earlier.root, key, settled, earlier.config)
+      }
+    }
+
+    proof if sides.are_comparable() {
+      replay_goes_on(sides, replays_ours, earlier, merged, pending, settled)
+    }
+
+    spec pending = changes.remaining()
+  }
+
+  spec unhashed = merged
   merged.rehash()
+  prove if sides.are_valid() {
+    every each: K {
+      identical(
+        merged.root.item_at(each, merged.config),
+        unhashed.root.item_at(each, unhashed.config),
+      )
+    }
+  }
+
   merged
 }
 
-// These two leave the digests out of date until the next `rehash`.
+// These three leave the digests out of date until the next `rehash`.
+fn ProllyMap.set_unhashed(edit self, key: K, item: Item<K, V>?) {
+  claim identical(@config, old @config)
+  claim if (old self).is_sound() and tree.is_fresh(item, @config) { @is_sound() }
+  claim if (old self).is_sound()
+      and tree.is_fresh(item, @config)
+      and tree.is_for(item, key, @config) {
+    @root.is_edit_of(old @root, key, item, @config)
+  }
+
+  _ = match item {
+    some(held) => @put_unhashed(held)
+    none => @remove_unhashed(key)
+  }
+}
+
 fn ProllyMap.put_unhashed(edit self, item: Item<K, V>) -> Item<K, V>? {
   spec key = item.entry().key
 

@@ -213,3 +213,20 @@ proof fn rest_after<K: Copy + Owned, V: Copy + Owned>(
 
   if items.size > 0 { tree.look_up_in_tail(items, config) }
 }
+
+pub proof fn first_key_is_done<K: Copy + Owned, V: Copy + Owned>(
+  changes: [Change<K, V>],
+  config: Config<K, V>,
+) {
+  require tree.is_order(config), changes_ascend(changes, config), changes.size > 0
+  claim changes_ascend(changes[1..], config)
+  claim every key: K {
+    if tree.ties(key, changes[0].key(), config) {
+      has_key(changes, key, config) and not has_key(changes[1..], key, config)
+    } else {
+      has_key(changes[1..], key, config) == has_key(changes, key, config)
+    }
+  }
+
+  prove identical(changes, [changes[0]] + changes[1..])
+}

@@ -234,6 +234,14 @@ pub spec fn is_fresh<K: Copy + Owned, V: Copy + Owned>(
   if item is some(held) { held.is_fresh(config) } else { true }
 }
 
+pub spec fn is_for<K: Copy + Owned, V: Copy + Owned>(
+  item: Item<K, V>?,
+  key: K,
+  config: Config<K, V>,
+) -> Bool {
+  if item is some(held) { ties(held.entry().key, key, config) } else { true }
+}
+
 // This tree has the items of `before`, except that `key` has `item`.
 pub spec fn Chunk.is_edit_of(
   self,

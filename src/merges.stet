@@ -21,6 +21,58 @@ fn choose(base: Digest?, ours: Digest?, theirs: Digest?) -> Choice {
   if theirs == base or theirs == ours { :ours } else if ours == base { :theirs } else { :ask }
 }
 
+// There's a conflict just if a key's three entries all differ.
+pub spec fn conflict_between<K: Copy + Owned, V: Copy + Owned>(
+  base: Entry<K, V>?,
+  ours: Entry<K, V>?,
+  theirs: Entry<K, V>?,
+) -> Conflict<K, V>? {
+  if identical(ours, base) or identical(theirs, base) or identical(ours, theirs) { return none }
+  Conflict {
+    key: (try (ours else theirs)).key,
+    base: base?.value,
+    ours: ours?.value,
+    theirs: theirs?.value,
+  }
+}
+
+// Where there's no conflict, this has the edit of whichever side made one.
+pub spec fn unopposed<K: Copy + Owned, V: Copy + Owned>(
+  base: Entry<K, V>?,
+  ours: Entry<K, V>?,
+  theirs: Entry<K, V>?,
+) -> Entry<K, V>? {
+  if identical(ours, base) { theirs } else { ours }
+}
+
+// For claims, to which this is none if the resolver fails or panics.
+pub fn answer_to<K: Copy + Owned, V: Copy + Owned, E>(
+  conflict: Conflict<K, V>,
+  resolve: fn(Conflict<K, V>) -> V? fails E,
+) -> V?? {
+  some(resolve(conflict) catch _ { return none })
+}
+
+// The item has the digest of this key with this value, or else neither of them is there.
+pub spec fn is_answer<K: Copy + Owned, V: Copy + Owned>(
+  item: Item<K, V>?,
+  key: K,
+  value: V?,
+  config: Config<K, V>,
+) -> Bool {
+  match (item, value) {
+    (some(held), some(answer)) =>
+      held.digest == config.entry_digest(config.encode_key(key), config.encode_value(answer))
+    (none, none) => true
+    else => false
+  }
+}
+
+// The two have the same digest just if they have the same entry.
+pub spec fn digests_tell<K: Copy + Owned, V: Copy + Owned>(a: Item<K, V>?, b: Item<K, V>?) -> Bool {
+  (a?.digest == b?.digest) == identical(a?.entry(), b?.entry())
+}
+
 // Returns the merged map's item for a key, given the three maps' items for it.
 pub fn settle<K: Copy + Owned, V: Copy + Owned, E>(
   base: read Item<K, V>?,
@@ -31,6 +83,25 @@ pub fn settle<K: Copy + Owned, V: Copy + Owned, E>(
 ) -> Item<K, V>? fails E {
   claim if succeeds and tree.is_fresh(ours, config) and tree.is_fresh(theirs, config) {
     tree.is_fresh(result, config)
+  }
+
+  spec conflict = conflict_between(base?.entry(), ours?.entry(), theirs?.entry())
+  spec can_tell =
+    digests_tell(base, ours) and digests_tell(base, theirs) and digests_tell(ours, theirs)
+
+  claim if succeeds and result is some(item) {
+    identical(some(item.entry().key), ours?.entry().key)
+      or identical(some(item.entry().key), theirs?.entry().key)
+  }
+
+  claim if can_tell and conflict is none {
+    succeeds
+      and identical(result?.entry(), unopposed(base?.entry(), ours?.entry(), theirs?.entry()))
+      and (identical(result, ours) or identical(result, theirs))
+  }
+
+  claim if succeeds and can_tell and conflict is some(asked) {
+    answer_to(asked, resolve) is some(answer) and is_answer(result, asked.key, answer, config)
   }
 
   match choose(base?.digest, ours?.digest, theirs?.digest) {
