@@ -127,3 +127,16 @@ pub fn patched(older: ProllyMap<Int, Int>, newer: ProllyMap<Int, Int>) -> Prolly
   proof if are_comparable { prolly.same_entries_same_tree(map, newer) }
   map
 }
+
+// The standard ordering is a strict one for floats, NaNs and all, so the claims apply to them.
+pub fn float_keyed() -> ProllyMap<F64, Int> {
+  claim result.is_valid()
+
+  ProllyMap.new(Config.standard())
+}
+
+pub fn text_keyed() -> ProllyMap<Text, Text> {
+  claim result.is_valid()
+
+  ProllyMap.new(Config.standard())
+}
