@@ -50,7 +50,19 @@ pub fn scanned(
     result == if direction is :ascending { in_range } else { in_range.reversed() }
   }
 
-  map.scan(range, direction).map(entry => copy entry)
+  scan = map.scan(range, direction)
+  spec expected = scan.remaining()
+  spec is_valid = scan.is_valid()
+  var entries = List<Entry<Int, Int>>()
+  for entry in scan {
+    invariant if is_valid {
+      _rest.is_valid() and identical(entries + _rest.remaining(), expected)
+    }
+
+    entries.push(entry)
+  }
+
+  entries
 }
 
 // History independence goes on after a merge: whatever else has the same entries has its digest.

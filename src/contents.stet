@@ -377,3 +377,12 @@ pub spec fn never_collide<K: Copy + Owned, V: Copy + Owned>(
     }
   }
 }
+
+pub proof fn entry_decides_digest<K: Copy + Owned, V: Copy + Owned>(
+  a: Item<K, V>,
+  b: Item<K, V>,
+  config: Config<K, V>,
+) {
+  require a.is_fresh(config), b.is_fresh(config)
+  claim if identical(a.entry(), b.entry()) { a.digest == b.digest }
+}

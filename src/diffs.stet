@@ -142,6 +142,12 @@ pub fn next_items<K: Copy + Owned, V: Copy + Owned>(
     prove identical(after, if is_newer_next { some(newer[0]) } else { none })
     prove is_older_next == not is_ahead(newer, older, diff.config)
     prove is_newer_next == not is_ahead(older, newer, diff.config)
+    if before is some(one) and after is some(other) {
+      prove one.digest != other.digest
+      prove one.is_fresh(diff.config) and other.is_fresh(diff.config)
+      tree.entry_decides_digest(one, other, diff.config)
+    }
+
     prove not identical(before?.entry(), after?.entry())
     advancing_stays_exact(diff, skipped)
   }
