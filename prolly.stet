@@ -301,8 +301,9 @@ pub fn ProllyMap.apply(edit self, changes: [Change<K, V>]) fails Mismatch {
 
   var edited = copy self
   for index, change in changes {
-    invariant identical(edited.config, @config)
     invariant if @is_valid() { edited.is_sound() }
+
+    // The changes so far all fit, and have been made.
     invariant if @is_valid() {
       every at in 0..index { @fits(changes, at) }
     }
@@ -328,7 +329,6 @@ pub fn ProllyMap.apply(edit self, changes: [Change<K, V>]) fails Mismatch {
       identical(found?.entry(), @entry_after(changes[..index], change.key()))
     }
 
-    prove if @is_valid() { is_expected == @fits(changes, index) }
     if not is_expected { fail Mismatch { index } }
   }
 
@@ -367,17 +367,15 @@ pub proof fn full_diff_applies<K: Copy + Owned, V: Copy + Owned>(
     identical(older.entry_after(changes, key), newer.entry_at(key))
   }
 
+  // No earlier change has a change's key, so that still has its old entry.
   prove every at in 0..changes.size { older.fits(changes, at) } by {
     diff_applies_so_far(older, newer, changes, at, changes[at].key())
-    prove not diffs.has_key(changes[..at], changes[at].key(), older.config)
-    prove identical(older.entry_after(changes[..at], changes[at].key()), changes[at].before())
   }
 
   prove every key: K {
     identical(older.entry_after(changes, key), newer.entry_at(key))
   } by {
     diff_applies_so_far(older, newer, changes, changes.size, key)
-    prove identical(changes[..changes.size], changes)
   }
 }
 

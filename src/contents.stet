@@ -206,10 +206,7 @@ pub proof fn look_up_in_both<K: Copy + Owned, V: Copy + Owned>(
     look_up(first, key, config) else look_up(rest, key, config),
   )
 
-  if first.size > 0 {
-    look_up_in_both(first[1..], rest, key, config)
-    prove identical((first + rest)[1..], first[1..] + rest)
-  }
+  if first.size > 0 { look_up_in_both(first[1..], rest, key, config) }
 }
 
 proof fn search_agrees<K: Copy + Owned, V: Copy + Owned>(
@@ -288,8 +285,6 @@ proof fn sizes_match<K: Copy + Owned, V: Copy + Owned>(
   } else if b.size > 0 and key is some(held) and ties(b[0].entry().key, held, config) {
     sizes_match(a, b[1..], key, config)
   } else if a.size > 0 or b.size > 0 {
-    prove a.size > 0 and b.size > 0
-    prove ties(a[0].entry().key, b[0].entry().key, config)
     sizes_match(a[1..], b[1..], key, config)
   }
 }
@@ -307,6 +302,7 @@ pub proof fn edit_shows_in_size<K: Copy + Owned, V: Copy + Owned>(
   claim after.items().size - Int(item is not none)
     == before.items().size - Int(before.item_at(key, config) is not none)
 
+  // Both lists are sorted, and agree with their trees.
   items_are_the_contents(after, config)
   items_are_the_contents(before, config)
   sizes_match(after.items(), before.items(), key, config)
@@ -320,6 +316,7 @@ pub proof fn same_items_same_size<K: Copy + Owned, V: Copy + Owned>(
   require a.is_ordered(config), b.is_ordered(config), a.searches_like(b, config)
   claim a.items().size == b.items().size
 
+  // Both lists are sorted, and agree with their trees.
   items_are_the_contents(a, config)
   items_are_the_contents(b, config)
   sizes_match(a.items(), b.items(), none, config)

@@ -90,11 +90,7 @@ proof fn shared_start_is_no_change<K: Copy + Owned, V: Copy + Owned>(
     changes_between(older, newer, config),
   )
 
-  if start.size > 0 {
-    shared_start_is_no_change(start[1..], older, newer, config)
-    prove identical((start + older)[1..], start[1..] + older)
-    prove identical((start + newer)[1..], start[1..] + newer)
-  }
+  if start.size > 0 { shared_start_is_no_change(start[1..], older, newer, config) }
 }
 
 pub spec fn changes_ascend<K: Copy + Owned, V: Copy + Owned>(
@@ -210,8 +206,6 @@ proof fn rest_after<K: Copy + Owned, V: Copy + Owned>(
       )
     }
   }
-
-  if items.size > 0 { tree.look_up_in_tail(items, config) }
 }
 
 pub proof fn first_key_is_done<K: Copy + Owned, V: Copy + Owned>(
@@ -227,6 +221,4 @@ pub proof fn first_key_is_done<K: Copy + Owned, V: Copy + Owned>(
       has_key(changes[1..], key, config) == has_key(changes, key, config)
     }
   }
-
-  prove identical(changes, [changes[0]] + changes[1..])
 }

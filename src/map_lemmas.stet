@@ -19,19 +19,6 @@ proof fn comparing_entries_gives_the_diff<K: Copy + Owned, V: Copy + Owned>(
   tree.items_are_the_contents(newer.root, config)
   walk.range_keeps_order(older.root.items(), range, config)
   walk.range_keeps_order(newer.root.items(), range, config)
-  prove every key: K {
-    identical(
-      diffs.entry_in(before, key, config),
-      if range.has(key, config) { older.entry_at(key) } else { none },
-    )
-  }
-
-  prove every key: K {
-    identical(
-      diffs.entry_in(after, key, config),
-      if range.has(key, config) { newer.entry_at(key) } else { none },
-    )
-  }
 
   diffs.changes_are_the_differences(before, after, config)
 }
@@ -70,8 +57,6 @@ proof fn diff_applies_so_far<K: Copy + Owned, V: Copy + Owned>(
   last = changes[count - 1]
   diff_applies_so_far(older, newer, changes, count - 1, key)
   spelling_is_ignored(newer, key)
-  prove identical(last.after(), newer.entry_at(last.key()))
-  prove identical(changes[..count], changes[..count - 1] + [last])
   prove diffs.has_key(changes[..count], key, older.config)
     == (diffs.has_key(changes[..count - 1], key, older.config)
       or tree.ties(last.key(), key, older.config))
@@ -115,11 +100,6 @@ proof fn replay_starts<K: Copy + Owned, V: Copy + Owned>(
   claim sides.is_under_way(kept, replays_ours, changes)
   claim every key: K {
     sides.conflict_at(key) is none or diffs.has_key(changes, key, sides.base.config)
-  }
-
-  prove every key: K {
-    diffs.has_key(changes, key, sides.base.config)
-      or identical(sides.base.entry_at(key), replayed.entry_at(key))
   }
 }
 
@@ -176,9 +156,7 @@ proof fn change_has_the_items<K: Copy + Owned, V: Copy + Owned>(
     and merges.digests_tell(ours, theirs)
   claim tree.is_for(ours, key, config) and tree.is_for(theirs, key, config)
 
-  prove identical(base?.entry(), sides.base.entry_at(key))
-    and identical(ours?.entry(), sides.ours.entry_at(key))
-    and identical(theirs?.entry(), sides.theirs.entry_at(key))
+  // The same goes for each of the three maps, and for each two of them.
   entry_decides_item(sides.base, key, base)
   entry_decides_item(sides.ours, key, ours)
   entry_decides_item(sides.theirs, key, theirs)

@@ -74,7 +74,6 @@ pub Scan<K, V> is Iterator {
     }
 
     while @next_chunk() is not none {
-      invariant @direction == old @direction
       invariant if (old self).is_valid() {
         @is_valid() and identical(@items_left(), (old self).items_left())
       }

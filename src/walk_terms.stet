@@ -108,7 +108,6 @@ proof fn range_is_a_run<K: Copy + Owned, V: Copy + Owned>(
   require every i in 0..items.size { range.has(items[i].entry().key, config) == (from <= i < to) }
   claim identical(within(items, range, config), items[from..to])
 
-  prove identical(items, items[..from] + items[from..to] + items[to..])
   prove within(items[..from], range, config).is_empty()
   prove within(items[to..], range, config).is_empty()
   prove identical(within(items[from..to], range, config), items[from..to])
@@ -136,7 +135,6 @@ proof fn range_skips_children<K: Copy + Owned, V: Copy + Owned>(
   end = max(first, last + 1)
   (earlier, later) = (tree.items_of(children[..first]), tree.items_of(children[end..]))
   prove identical(children, children[..first] + children[first..end] + children[end..])
-  prove identical(chunk.items(), earlier + tree.items_of(children[first..end]) + later)
   prove every item in earlier { not range.has(item.entry().key, config) } by {
     if first > 0 {
       tree.cut_divides_items(chunk, cuts, children, first - 1, config)
@@ -146,8 +144,6 @@ proof fn range_skips_children<K: Copy + Owned, V: Copy + Owned>(
   prove every item in later { not range.has(item.entry().key, config) } by {
     if last < cuts.size {
       tree.cut_divides_items(chunk, cuts, children, end - 1, config)
-      prove not config.is_before(cuts[end - 1], cuts[last])
-      prove config.is_before(cuts[last], item.entry().key)
     }
   }
 
@@ -168,7 +164,6 @@ pub proof fn entries_follow_items<K: Copy + Owned, V: Copy + Owned>(
   if items.size > 0 {
     last = items.size - 1
     entries_follow_items(items[..last], range, config)
-    prove identical(items, items[..last] + [items[last]])
   }
 }
 
@@ -203,16 +198,4 @@ pub proof fn range_keeps_order<K: Copy + Owned, V: Copy + Owned>(
   (first, rest) = (items[0], within(items[1..], range, config))
   range_keeps_order(items[1..], range, config)
   prove identical(items, [first] + items[1..])
-  prove every item in rest { config.is_before(first.entry().key, item.entry().key) }
-  prove every key: K {
-    if tree.ties(first.entry().key, key, config) {
-      range.has(key, config) == range.has(first.entry().key, config)
-    }
-  }
-
-  if range.has(first.entry().key, config) {
-    prove identical(kept, [first] + rest) and identical(kept[1..], rest)
-  } else {
-    prove identical(kept, rest)
-  }
 }
