@@ -1,7 +1,7 @@
 # Notes
 
 ## Open questions
-- SPEC.md doesn't say when two values are "the same". Here, entries are the same if their keys and values are encoded as the same bytes, since that's all that a digest can see. So 0.0 and -0.0 differ, and a NaN is the same as a NaN.
+- SPEC.md doesn't say when two values are "the same". Here, entries are the same if their keys and values are encoded as the same bytes, since that's all that a digest can see. So 0.0 and -0.0 differ, and a NaN is the same as a NaN. Under the standard config, Maps or Sets with the same members are the same, in whatever order they were filled.
 - "Persistent" is taken to mean that old versions stay usable and share memory with new ones. Nothing is saved to disk.
 
 ## Rules that must always hold
@@ -11,7 +11,7 @@
 4. A scan gives exactly the entries in its range, in order.
 5. A diff lists exactly the entries that differ in its range, and applying a full diff to the old map gives the new one.
 6. A merge loses nobody's edit: it keeps what only one side changed, and asks me about each key that the two changed differently.
-7. An edit takes logarithmic time, and a diff about that for each change, however large the map is.
+7. An edit takes logarithmic time, and a diff about that for each change in its range, however large the map is. A scan pays only for its range, and a merge only for the side with fewer changes.
 
 Rules 5 and 6 need a collision-resistant hash, and rule 7 a well-spread one.
 

@@ -1,5 +1,5 @@
 // Generic code is proved for the types that it's given. This file gives it Int keys and values,
-// with any config. Nothing imports it.
+// with any config, and has the claims that take several calls. Nothing imports it.
 import ./prolly {
   Change, Config, Conflict, Digest, Direction, Entry, KeyRange, Mismatch, ProllyMap,
 }
