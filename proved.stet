@@ -1,7 +1,7 @@
 // Generic code is proved for the types that it's given. This file gives it Int keys and values,
 // with any config, and has the claims that take several calls. Nothing imports it.
 import ./prolly {
-  Change, Config, Conflict, Digest, Direction, Entry, KeyRange, Mismatch, ProllyMap,
+  Change, Config, Conflict, Digest, Direction, Entry, KeyRange, Mismatch, ProllyMap, Sides,
 }
 
 pub fn use_each_method(config: Config<Int, Int>, key: Int, changes: [Change<Int, Int>]) -> Bool {
@@ -144,6 +144,13 @@ pub fn patched(older: ProllyMap<Int, Int>, newer: ProllyMap<Int, Int>) -> Prolly
 pub fn float_keyed() -> ProllyMap<F64, Int> {
   claim result.is_valid()
 
+  // No key takes the place of another: numbers keep their order, and a NaN is after all of them.
+  claim every a: F64 {
+    every b: F64 {
+      if a < b or (b.is_nan() and not a.is_nan()) { result.config.is_before(a, b) }
+    }
+  }
+
   ProllyMap.new(Config.standard())
 }
 
@@ -151,4 +158,29 @@ pub fn text_keyed() -> ProllyMap<Text, Text> {
   claim result.is_valid()
 
   ProllyMap.new(Config.standard())
+}
+
+// No edit is lost even if the resolver keeps notes of its own, and drops every key that it's given.
+pub fn merged_with_notes(
+  base: ProllyMap<Int, Int>,
+  ours: ProllyMap<Int, Int>,
+  theirs: ProllyMap<Int, Int>,
+  edit asked: List<Int>,
+) -> ProllyMap<Int, Int> {
+  claim if succeeds and Sides { base, ours, theirs }.are_comparable() {
+    result.is_valid() and every key: Int {
+      (if theirs.entry_at(key) == base.entry_at(key) { result.entry_at(key) == ours.entry_at(key) })
+        and (if ours.entry_at(key) == base.entry_at(key) {
+          result.entry_at(key) == theirs.entry_at(key)
+        })
+        and (if ours.entry_at(key) == theirs.entry_at(key) {
+          result.entry_at(key) == ours.entry_at(key)
+        })
+    }
+  }
+
+  prolly.merge(base, ours, theirs, conflict => {
+    asked.push(conflict.key)
+    none
+  })
 }
