@@ -65,6 +65,12 @@ pub fn scanned(
   entries
 }
 
+// A half-open range has its low key, in any spelling, and stops just short of its high one.
+pub proof fn half_open_has(config: Config<Int, Int>, low: Int, high: Int, key: Int) {
+  claim KeyRange.half_open(low, high).has(key, config)
+    == (not config.is_before(key, low) and config.is_before(key, high))
+}
+
 // History independence goes on after a merge: whatever else has the same entries has its digest.
 pub fn merged_like<E>(
   base: ProllyMap<Int, Int>,
@@ -154,8 +160,21 @@ pub fn float_keyed() -> ProllyMap<F64, Int> {
   ProllyMap.new(Config.standard())
 }
 
+// Keys that can't hold a NaN skip the test for one, and are ordered just as `<` orders them.
+pub fn int_keyed() -> ProllyMap<Int, Int> {
+  claim result.is_valid()
+  claim every a: Int {
+    every b: Int { result.config.is_before(a, b) == (a < b) }
+  }
+
+  ProllyMap.new(Config.standard())
+}
+
 pub fn text_keyed() -> ProllyMap<Text, Text> {
   claim result.is_valid()
+  claim every a: Text {
+    every b: Text { result.config.is_before(a, b) == (a < b) }
+  }
 
   ProllyMap.new(Config.standard())
 }
