@@ -1,4 +1,4 @@
-import json
+import json { Json }
 
 // With so few items, generated collections are often equal.
 type Few = red | green | blue
@@ -139,6 +139,60 @@ test "a Set inside JSON is refused" {
   }
 
   expect not needs_sorting(bytes.layout<List<json.AsText<List<Int>>>, Anywhere>)
+}
+
+// If the standard config accepts a type, its bytes have all that there is to a value.
+fn expect_whole_or_refused<T: Bytes<Anywhere> + Equal + Owned>(value: T) {
+  _ = needs_sorting(bytes.layout<T, Anywhere>) catch _ { return }
+  expect bytes.try_decode<T>(bytes.encode(value)) == value
+}
+
+data InField<T> { part: T }
+InField<T: Bytes<For>> is Bytes
+
+type InCase<T> = empty | holding(Int, T)
+InCase<T: Bytes<For>> is Bytes
+
+fn try_each_place<T: Bytes<Anywhere> + Equal + Owned + Copy>(part: T) {
+  expect_whole_or_refused(part)
+  expect_whole_or_refused([part])
+  expect_whole_or_refused([part].list())
+  expect_whole_or_refused((0, some(part)))
+  expect_whole_or_refused(Box.of(Frozen.of(part)))
+  expect_whole_or_refused(Map.of_pairs([(0, part)]))
+  expect_whole_or_refused(InField { part })
+  expect_whole_or_refused(InCase.holding(0, InField { part }))
+}
+
+data Skipping { kept: Int, lost: Int = 0 }
+Skipping is Bytes { skip lost }
+
+type StandingIn { inner: Skipping }
+
+StandingIn is StandIn {
+  fn stand_in(self) -> Skipping { @inner }
+  fn from_stand_in(take inner: Skipping) -> StandingIn? { StandingIn { inner } }
+}
+
+data OpenRecord is Bytes, Json { rest: bytes.Unknown }
+type OpenVariant = none_yet | other(bytes.Unknown)
+OpenVariant is Bytes, Json
+
+fn read_as<T: Bytes<Anywhere> + Owned, From: Bytes<Anywhere>>(value: From) -> T {
+  bytes.try_decode<T>(bytes.encode(value)) else panic("an Unknown keeps what's new")
+}
+
+test "no part of an accepted type is left out of its bytes" (skipping: Skipping, number: Int) {
+  record = read_as<OpenRecord, InField<Int>>(InField { part: number })
+  variant = read_as<OpenVariant, InCase<Int>>(:holding(0, number))
+  match each(0..6) {
+    0 => try_each_place(skipping)
+    1 => try_each_place([StandingIn { inner: skipping }])
+    2 => try_each_place(record)
+    3 => try_each_place(variant)
+    4 => try_each_place(json.AsText([record].list()))
+    else => try_each_place(json.AsText(variant))
+  }
 }
 
 test "different trees are written differently" (a: Tree, b: Tree) {
