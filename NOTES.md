@@ -2,6 +2,7 @@
 
 ## Open questions
 - SPEC.md doesn't say when two values are "the same". Here, entries are the same if their keys and values are encoded as the same bytes, since that's all that a digest can see. So 0.0 and -0.0 differ, and a NaN is the same as a NaN. Under the standard config, Maps or Sets with the same members are the same, in whatever order they were filled.
+- Should a skipped field count as part of a value? The standard config can't tell a cache from a field that matters, so it refuses the type. The alternative is to accept it for values, and let merges drop edits to that field.
 - "Persistent" is taken to mean that old versions stay usable and share memory with new ones. Nothing is saved to disk.
 
 ## Rules that must always hold

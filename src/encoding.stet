@@ -16,11 +16,17 @@ pub fn encode<T: Bytes<Anywhere>>(value: T) -> List<u8> {
 
 const has_unordered<T: Bytes<Anywhere>>: Bool = needs_sorting(bytes.layout<T, Anywhere>)
 
-// Whether a type holds a Map or a Set. This stops the build if one is out of `sort`'s reach.
+// Whether a type holds a Map or a Set. This stops the build if one is out of `sort`'s reach, or if
+// a part of the type isn't written, since digests would then be wrong about which values are equal.
 fn needs_sorting(layout: Layout) -> Bool fails Refused {
   var is_needed = false
   for written in all_parts(layout) {
     if written is :set(_) | :map(_, _, _, _) { is_needed = true }
+    if written is :named(at) and unwritten_part(layout.types[at].laid) is some(name) {
+      fail Refused {
+        message: "Config.standard() can't see `{name}` in {layout.types[at].full_name}, which isn't written, so diffs and merges would miss changes to it. Write a Config with an encoder of your own, or if it's only a cache, give the type a StandIn.",
+      }
+    }
 
     // allow(may-not-terminate): each call is for a type that's inside the last one.
     if written is :json_text(inner) and needs_sorting(inner) {
@@ -33,24 +39,29 @@ fn needs_sorting(layout: Layout) -> Bool fails Refused {
   is_needed
 }
 
+// The name of a field that's skipped, or of a field or a case that's another format's Unknown.
+fn unwritten_part(laid: Laid) -> Text? {
+  match laid {
+    :record(record) => record.skipped.first()
+      else record.members.first_where(member => member.role is :passed_over)?.field
+    :variant(variant) => variant.cases.first_where(case => case.role is :passed_over)?.case
+    else => none
+  }
+}
+
 pub const may_hold_nan<T: Bytes<Anywhere>>: Bool = may_hold_float(bytes.layout<T, Anywhere>)
 
-// A type that doesn't write all of its fields as they are may have a float among the others.
+// A type that's written as something else may have a float among its own fields.
 fn may_hold_float(layout: Layout) -> Bool {
-  hides_fields = layout.types.any(type => match type.laid {
-    :record(record) => not record.skipped.is_empty()
-    :wrapper(_, _, _) => false
-    else => true
-  })
-
+  hides_fields = layout.types.any(type => type.laid is not :record(_) | :wrapper(_, _, _))
   hides_fields or all_parts(layout).any(part => part is :float | :f32 | :by_hand(_) | :json_text(_))
 }
 
-// Everything that's written for a type, at any depth.
+// Everything that's written for a type, at any depth. That leaves out its earlier versions.
 fn all_parts(layout: Layout) -> List<Written> {
-  var parts: List<Written> = [layout.root] + layout.types.flat_map(type => type.laid.parts())
-  var done = 0
+  var parts: List<Written> = [layout.root], seen = Set<Int>(), done = 0
   while done < parts.size {
+    if parts[done] is :named(at) and seen.add(at) { parts.append(layout.types[at].laid.parts()) }
     parts.append(parts[done].parts())
     done += 1
   }

@@ -195,6 +195,25 @@ test "no part of an accepted type is left out of its bytes" (skipping: Skipping,
   }
 }
 
+type Cached { name: Text, score: F64 = 0.0 }
+
+Cached is StandIn {
+  fn stand_in(self) -> Text { @name }
+  fn from_stand_in(take name: Text) -> Cached? { Cached { name } }
+}
+
+data Upgraded { kept: Int }
+
+Upgraded is Bytes {
+  version = 2
+  fn upgrade(take earlier: Skipping) -> Upgraded { Upgraded { kept: earlier.kept } }
+}
+
+test "a type may have a cache behind a stand-in, or an earlier version that skipped a field" {
+  expect encode([Cached { name: "tea", score: 1.0 }]) == encode([Cached { name: "tea" }])
+  expect encode(Upgraded { kept: 1 }) != encode(Upgraded { kept: 2 })
+}
+
 test "different trees are written differently" (a: Tree, b: Tree) {
   pairs: List<Tree> = [
     :list([a, b]),
@@ -231,11 +250,9 @@ test "each kind of single value shows in the bytes" {
 
 data Point is Bytes { x: F32 }
 data Named is Bytes { name: Text }
-data Cached { name: Text, score: F64 = 0.0 }
-Cached is Bytes { skip score }
 
 test "only a type that's sure to have no float skips the test for a NaN" {
   expect may_hold_nan<F64> and may_hold_nan<(Int, List<F64>)> and may_hold_nan<List<Point>>
-  expect may_hold_nan<Cached> and may_hold_nan<List<Bag>>
+  expect may_hold_nan<List<Cached>> and may_hold_nan<List<Bag>>
   expect not (may_hold_nan<Text> or may_hold_nan<(Int, List<Text>)> or may_hold_nan<Named>)
 }
