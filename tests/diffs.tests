@@ -1,3 +1,4 @@
+import bytes { Bytes }
 import prolly { Change, Config, DifferentConfigs, Entry, Mismatch, ProllyMap }
 import ./model { Model, Ordering, Pair, Setup, SmallKey, SmallRange, SmallValue, Step }
 
@@ -160,4 +161,30 @@ test "a Set is the same value however it was filled" {
   var patched = copy other
   patched.apply(one.diff(larger).list())
   expect patched == larger
+}
+
+// A note as a later release writes it, and as this one reads it.
+type NewerPlace = nowhere | other(Int, Int)
+data NewerNote is Bytes { tags: Set<Text>, place: NewerPlace, title: Text }
+type Place = nowhere | other(bytes.Unknown)
+data Note is Bytes { tags: Set<Text>, place: Place, rest: bytes.Unknown }
+
+fn received(message: [u8]) -> ProllyMap<Int, Note> {
+  note = bytes.try_decode<Note>(message) else panic("a Note keeps what's new")
+  ProllyMap.of_pairs(Config.standard(), [(1, note)])
+}
+
+fn sent(place: NewerPlace) -> List<u8> {
+  bytes.encode(NewerNote { tags: Set.of(["home"]), place, title: "tea" })
+}
+
+test "a value may pass on a case that has the name of its Unknown" {
+  expect received(sent(:other(1, 2))).diff(received(sent(:other(1, 3)))).count() == 1
+}
+
+test "a value may pass on a field that no Stet program could have written" {
+  // One is a list in a list, a thousand deep. The other is a number that's below every Int.
+  field = each(concat([List.filled(1000, u8(97)), [0]]), concat([[63], List.filled(8, u8(255))]))
+  message = sent(:nowhere)
+  expect received(message).diff(received(message.replace(bytes.encode("tea"), field))).count() == 1
 }
