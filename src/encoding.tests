@@ -195,6 +195,50 @@ test "no part of an accepted type is left out of its bytes" (skipping: Skipping,
   }
 }
 
+type Carrier = (Set<Int>, OpenVariant, OpenRecord)
+
+// Reads a case with `count` of this value, and a field with one, as a peer might send them.
+fn carrying(members: [Int], name: Str, count: Size, value: [u8]) -> Carrier? {
+  number = bytes.number_of_name(name).le_bytes()
+  case = concat([[u8(192 + count)], number, List.filled(count, value).join([])])
+  bytes.try_decode<Carrier>(concat([
+    [99],
+    bytes.encode(Set.of(members)),
+    case,
+    [129],
+    number,
+    value,
+  ]))
+}
+
+// Each value that a reader accepts, of those that are any byte and then a run of `filler`.
+fn short_values(filler: u8) -> List<List<u8>> {
+  var values = List<List<u8>>()
+  for first in 0..256 {
+    for size in 0..=8 {
+      values.push(concat([[u8(first)], List.filled(size, filler)]))
+    }
+  }
+
+  values.filter(value => carrying([], "new", 1, value) is not none)
+}
+
+test "whatever a reader passes on is encoded, and hides no change" {
+  (name, count) = (each("new", "other", "rest"), each(0..3))
+  lists = List.filled(each(0, 1000), u8(97))
+  values = short_values(each(1, 255))
+  expect values.count(value => value.size > 1) >= 16  // Each sign has numbers of 1 to 8 bytes.
+  for value in values {
+    [one, refilled, smaller] = [[1, 2].list(), [2, 1], [1]].map(members => {
+      carrying(members, name, count, lists + value) else panic("it has just been read")
+    }) else panic("there are three")
+
+    expect encode(one) != encode(smaller)
+    expect encode(one) != encode((one.0, OpenVariant.none_yet, one.2))
+    if Tree.read(bytes.encode(one)) is not none { expect encode(one) == encode(refilled) }
+  }
+}
+
 type Cached { name: Text, score: F64 = 0.0 }
 
 Cached is StandIn {
