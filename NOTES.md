@@ -20,4 +20,5 @@ Rules 5 and 6 need a collision-resistant hash, and rule 7 a well-spread one.
 - If the ordering ties two keys, such as "Tea" and "tea", they are one key, and `put` keeps the newer spelling. The spelling is part of the contents, so it shows in digests and diffs.
 - The entry that settles a conflict has our spelling of its key, or theirs if we removed it.
 - The standard config sorts a Map or a Set wherever a value is written as one, even as a type's stand-in. It can't reach one inside a `json.AsText`, so such a type stops the build.
+- What a `bytes.Unknown` keeps isn't sorted. If it's something that no Stet program writes, such as lists a thousand deep, then the rest of that value isn't sorted either. So a diff may list such a value though only its order has changed.
 - Under the standard config, every NaN is the same key, and 0.0 and -0.0 are two spellings of one. Keys that hold a NaN, as a tuple may, come last, in the order of their bytes.

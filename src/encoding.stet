@@ -9,7 +9,10 @@ pub fn encode<T: Bytes<Anywhere>>(value: T) -> List<u8> {
   encoded = bytes.encode(value)
   if not has_unordered<T> { return encoded }
   layout = bytes.layout<T, Anywhere>
-  var tree = Tree.read(encoded) else panic("the format reads what it writes")
+
+  // A `bytes.Unknown` may keep more than a Tree can hold, though no Stet program writes that. Left
+  // unsorted, such a value may seem to have changed when it hasn't, but never the reverse.
+  var tree = Tree.read(encoded) else return flatten(:raw(encoded))
   sort(edit tree, layout.root, layout.types)
   flatten(tree)
 }
@@ -112,9 +115,10 @@ fn sort_declared(edit tree: Tree, laid: Laid, types: [Declared]) {
       }
     }
     :variant(variant) => if edit tree is :case(name, values) {
-      if variant.cases.first_where(case => bytes.number_of_name(case.name) == name) is some(case) {
-        sort_each(edit values, case.values, types)
-      }
+      case = variant.cases.first_where(each => bytes.number_of_name(each.name) == name) else return
+
+      // A case that's kept may have the name of the one that keeps it.
+      if case.role is not :keeps { sort_each(edit values, case.values, types) }
     }
     :wrapper(inner, _, _) | :stand_in(inner, _) => sort(edit tree, inner, types)
     else => {}
