@@ -144,6 +144,30 @@ test "values are compared by their bytes" {
   expect map.digest == newer.digest
 }
 
+// The proofs assume that digests tell entries apart, so they'd allow one that read only some bytes.
+test "a change to one byte of a long key or value shows" {
+  config = Config<List<u8>, List<u8>>.standard()
+  size = each(300, 70_000)
+  plain = List.filled(size, u8(0))
+  map = ProllyMap.of_pairs(config, [(plain, plain)])
+  for step in 0..300 {
+    var marked = copy plain
+    marked[step * (size - 1) / 299] = 1
+    expect map.diff(ProllyMap.of_pairs(config, [(plain, marked)])).count() == 1
+    expect map.diff(ProllyMap.of_pairs(config, [(marked, plain)])).count() == 2
+  }
+}
+
+test "a change to any entry of a wide chunk shows" {
+  config = Config<Int, Int> { ..Config.standard(), chunk_size: Int.max_value() }
+  map = ProllyMap.of_pairs(config, List.filled_by(300, key => (key, 0)))
+  for key in 0..300 {
+    var edited = copy map
+    edited.put(key, 1)
+    expect map.diff(edited).map(change => change.key()) == [key]
+  }
+}
+
 test "maps with different configs aren't compared" {
   map = ProllyMap.new(Setup { salt: 0, chunk_size: 2 }.config())
   other = each(Setup { salt: 1, chunk_size: 2 }, Setup { salt: 0, chunk_size: 3 })
