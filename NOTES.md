@@ -1,8 +1,10 @@
 # Notes
 
 ## Open questions
-- SPEC.md doesn't say when two values are "the same". Here, entries are the same if their keys and values are encoded as the same bytes, since that's all that a digest can see. So 0.0 and -0.0 differ, and a NaN is the same as a NaN. Under the standard config, Maps or Sets with the same members are the same, in whatever order they were filled.
+- SPEC.md doesn't say when two values are "the same". Here, entries are the same if their keys and values are encoded as the same bytes, since that's all that a digest can see. So 0.0 and -0.0 differ, and a NaN is the same as a NaN. Under the standard config, Maps or Sets with the same members are the same, in whatever order they were filled. So a merge drops an edit that only reorders a Map.
 - Should a skipped field count as part of a value? The standard config can't tell a cache from a field that matters, so it refuses the type. The alternative is to accept it for values, and let merges drop edits to that field.
+- Is it enough to trust a type's stand-in? If one leaves out a field, diffs miss changes to that field, and if it lists a Set's members, equal values get different digests. Refusing stand-ins would rule out dates and UUIDs too.
+- Should a chunk have a greatest size? It has none, so 100,000 keys that were chosen against the default hash make one chunk, which takes 12 seconds to build and 4 ms to edit. A keyed hash prevents that. A limit would too, but it would change the boundary rule and the digests.
 - "Persistent" is taken to mean that old versions stay usable and share memory with new ones. Nothing is saved to disk.
 
 ## Rules that must always hold
@@ -14,7 +16,7 @@
 6. A merge loses nobody's edit: it keeps what only one side changed, and asks me about each key that the two changed differently.
 7. An edit takes logarithmic time, and a diff about that for each change in its range, however large the map is. A scan pays only for its range, and a merge only for the side with fewer changes.
 
-Rules 5 and 6 need a collision-resistant hash, and rule 7 a well-spread one.
+Rules 5 and 6 need a collision-resistant hash, and rule 7 a well-spread one. All of them need an ordering and encoders that keep the rules in README.md.
 
 ## Other rules
 - If the ordering ties two keys, such as "Tea" and "tea", they are one key, and `put` keeps the newer spelling. The spelling is part of the contents, so it shows in digests and diffs.
