@@ -2,7 +2,7 @@
 import prolly { Config, Conflict, ProllyMap }
 import ../src/tree
 import ../src/walk
-import ./model
+import ./model { Setup, SmallValue }
 
 type Numbers = ProllyMap<Int, Int>
 
@@ -122,4 +122,77 @@ test "a conflict among shared additions has our spelling" {
     merged: ours,
     asked: [tea],
   })
+}
+
+const key_count = 1024
+
+// The value of each key from 0 up.
+type Values = List<Int?>
+
+// A change to a great many of the even keys, or of the gaps between them.
+type Sweep = add | update | remove | remove_run | mixed
+
+fn Sweep.value_at(self, key: Int) -> Int? {
+  match self {
+    :add => 0
+    :update => even_value(key, 1)
+    :remove => if key % 4 == 0 { 0 } else { none }
+    :remove_run => if key < key_count - 50 { none } else { even_value(key, 0) }
+    :mixed => if key % 3 == 0 { none } else { 1 }
+  }
+}
+
+fn even_value(key: Int, value: Int) -> Int? {
+  if key % 2 == 0 { value } else { none }
+}
+
+type Spot = Int where 0 <= it < key_count
+type FewEdits = List<(Spot, SmallValue?)> where it.size <= 3
+
+fn edited(take values: Values, edits: FewEdits) -> Values {
+  for (key, value) in edits { values[key] = value }
+  values
+}
+
+fn map_of(values: Values, salted: Config<Int, Int>) -> Numbers {
+  var pairs = List<(Int, Int)>()
+  for key, value in values {
+    if value is some(held) { pairs.push((key, held)) }
+  }
+
+  Numbers.of_pairs(salted, pairs)
+}
+
+test "a merge pays for the closest two of its maps, whichever they are" (
+  setup: Setup,
+  sweep: Sweep,
+  is_undone: Bool,
+  first: FewEdits,
+  second: FewEdits,
+) {
+  before: Values = List.filled_by(key_count, key => even_value(key, 0))
+  after: Values = List.filled_by(key_count, key => sweep.value_at(key))
+  (near, far) = if is_undone { (before, after) } else { (after, before) }
+  var maps: List<Values> = [edited(near, first), edited(near, second)]
+  differences = List.filled_by(key_count, key => maps[0][key] != maps[1][key]).count(it => it)
+  maps.insert(each(0..3), far)
+  (base, ours, theirs) = (maps[0], maps[1], maps[2])
+
+  var merged = copy ours, asked = List<Conflict<Int, Int>>()
+  for key in 0..key_count {
+    if ours[key] == base[key] {
+      merged[key] = theirs[key]
+    } else if theirs[key] != base[key] and theirs[key] != ours[key] {
+      asked.push(conflict(key, base[key], ours[key], theirs[key]))
+    }
+  }
+
+  salted = setup.config()
+  sides = Sides {
+    base: map_of(base, salted),
+    ours: map_of(ours, salted),
+    theirs: map_of(theirs, salted),
+  }
+
+  expect_cheap_merge(differences, sides, :ours, Outcome { merged: map_of(merged, salted), asked })
 }

@@ -1,4 +1,4 @@
-import prolly { Conflict, DifferentConfigs, Entry, ProllyMap }
+import prolly { Config, Conflict, DifferentConfigs, Entry, ProllyMap }
 import ./model { Model, Ordering, Pair, Setup, Step }
 
 // Gives each kind of answer, and depends on which side is which.
@@ -65,7 +65,41 @@ test "a merge agrees with merging each entry" (
   expect_merge(base, ours, ours.after(their_steps))
 }
 
-test "each mix of edits to one key merges, whichever side changed more" {
+test "a merge agrees with merging each entry, when the sides share changes" (
+  setup: Setup,
+  start: List<Step>,
+  shared_steps: List<Step>,
+  our_steps: List<Step>,
+  their_steps: List<Step>,
+) {
+  base = Pair.of(setup.config(), start, each(Ordering.all))
+  shared = base.after(shared_steps)
+  expect_merge(base, shared.after(our_steps), shared.after(their_steps))
+}
+
+// Each value becomes a Set that starts with `mark`. The digests don't show which mark came first.
+fn marked(pair: Pair, mark: Int) -> ProllyMap<Int, Set<Int>> {
+  pairs = pair.map.scan().map(entry => (entry.key, Set.of([mark, -1, -2, -3, entry.value])))
+  ProllyMap.of_pairs(Config.standard(), pairs)
+}
+
+test "a value that both sides have comes from the one that changed more, or else from ours" (
+  start: List<Step>,
+  shared_steps: List<Step>,
+  our_steps: List<Step>,
+  their_steps: List<Step>,
+) {
+  original = Pair.of(Config.standard(), start)
+  shared = original.after(shared_steps + [:fill(10, each(10, 30))])
+  base = marked(original, -1)
+  (ours, theirs) = (marked(shared.after(our_steps), -2), marked(shared.after(their_steps), -3))
+  mark = if base.diff(ours).count() < base.diff(theirs).count() { -3 } else { -2 }
+  for entry in prolly.merge(base, ours, theirs, _ => none).scan() {
+    if ours.get(entry.key) == theirs.get(entry.key) { expect entry.value.keys()[0] == mark }
+  }
+}
+
+test "each mix of edits to one key merges, whichever sides changed other keys" {
   key = each(0..5)
   empty = Pair.of(Setup { salt: 0, chunk_size: 2 }.config(), [])
   steps: List<Step> = [:remove(key), :put(key, 0), :put(key, 1), :put(key, 2)]
@@ -75,12 +109,13 @@ test "each mix of edits to one key merges, whichever side changed more" {
       for theirs in states {
         expect_merge(base, ours.after([:fill(10, 14)]), theirs)
         expect_merge(base, ours, theirs.after([:fill(10, 14)]))
+        expect_merge(base, ours.after([:fill(10, 14)]), theirs.after([:fill(10, 14)]))
       }
     }
   }
 }
 
-test "each mix of spellings and values of one key merges, whichever side changed more" {
+test "each mix of spellings and values of one key merges, whichever sides changed other keys" {
   empty = Pair.of(Setup { salt: u8(each(0..3)), chunk_size: 2 }.config(), [], :neighbors_tied)
   steps: List<Step> = [:remove(4), :put(4, 0), :put(5, 0), :put(4, 1), :put(5, 1)]
   states = steps.map(step => empty.after([step]))
@@ -89,6 +124,7 @@ test "each mix of spellings and values of one key merges, whichever side changed
       for theirs in states {
         expect_merge(base, ours.after([:fill(10, 14)]), theirs)
         expect_merge(base, ours, theirs.after([:fill(10, 14)]))
+        expect_merge(base, ours.after([:fill(10, 14)]), theirs.after([:fill(10, 14)]))
       }
     }
   }
