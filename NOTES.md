@@ -14,13 +14,14 @@
 4. A scan gives exactly the entries in its range, in order.
 5. A diff lists exactly the entries that differ in its range, and applying a full diff to the old map gives the new one.
 6. A merge loses nobody's edit: it keeps what only one side changed, and asks me about each key that the two changed differently.
-7. An edit takes logarithmic time, and a diff about that for each change in its range, however large the map is. A scan pays only for its range, and a merge only for the side with fewer changes.
+7. An edit takes logarithmic time, and a diff about that for each change in its range, however large the map is. A scan pays only for its range, and a merge only for the keys that differ between the closest two of its three maps.
 
 Rules 5 and 6 need a collision-resistant hash, and rule 7 a well-spread one. All of them need an ordering and encoders that keep the rules in README.md.
 
 ## Other rules
 - If the ordering ties two keys, such as "Tea" and "tea", they are one key, and `put` keeps the newer spelling. The spelling is part of the contents, so it shows in digests and diffs.
 - The entry that settles a conflict has our spelling of its key, or theirs if we removed it.
+- If both sides have the same entry, a merge keeps the copy from the side that changed more keys, or ours in a tie. That only shows in what isn't encoded, such as the order of a Set.
 - The standard config sorts a Map or a Set wherever a value is written as one, even as a type's stand-in. It can't reach one inside a `json.AsText`, so such a type stops the build.
 - What a `bytes.Unknown` keeps isn't sorted. If it's something that no Stet program writes, such as lists a thousand deep, then the rest of that value isn't sorted either. So a diff may list such a value though only its order has changed.
 - Under the standard config, every NaN is the same key, and 0.0 and -0.0 are two spellings of one. Keys that hold a NaN, as a tuple may, come last, in the order of their bytes.

@@ -444,15 +444,23 @@ pub fn merge<K: Copy + Owned, V: Copy + Owned, E>(
     }
   }
 
-  // The side with fewer changes is replayed on the other, whose chunks are kept without being read.
-  replays_ours = diffs.is_shorter(base.diff(ours), base.diff(theirs))
-  (kept, replayed) = if replays_ours { (theirs, ours) } else { (ours, theirs) }
-  prove if sides.are_valid() { base.goes_with(kept) and base.goes_with(replayed) }
+  if base.config != ours.config or base.config != theirs.config { fail DifferentConfigs {} }
+
+  // The chunks of `kept` go into the result without being read. The keys to settle are those on
+  // which `replayed` differs from `near`, and each is looked up in `far`.
+  plan = merges.plan(base.root, ours.root, theirs.root, base.config)
+  (kept, replayed) = if plan.replays_ours { (theirs, ours) } else { (ours, theirs) }
+  (near, far) = if plan.diffs_the_sides { (kept, base) } else { (base, kept) }
+  proof if sides.are_valid() { replay_can_start(sides, plan, near, replayed) }
+  prove if sides.are_valid() { far.root.is_sound(base.config) }
   prove if sides.are_valid() { kept.is_sound() }
-  var merged = copy kept, changes = base.diff(replayed)
+  prove if sides.are_valid() { near.root.is_sound(base.config) }
+  prove if sides.are_valid() { replayed.root.is_sound(base.config) }
+  var merged = copy kept
+  var changes = diffs.between(near.root, replayed.root, base.config, KeyRange {})
   prove if sides.are_valid() { changes.is_valid() }
   prove if sides.are_comparable() { changes.is_exact() }
-  proof if sides.are_comparable() { replay_starts(sides, replays_ours, changes.remaining()) }
+  proof if sides.are_comparable() { replay_starts(sides, plan, changes.remaining()) }
   spec var pending = changes.remaining()
   while diffs.next_items(edit changes) is some((before, after)) {
     invariant if sides.are_valid() {
@@ -464,7 +472,7 @@ pub fn merge<K: Copy + Owned, V: Copy + Owned, E>(
       changes.is_exact() and identical(pending, changes.remaining())
     }
 
-    invariant if sides.are_comparable() { sides.is_under_way(merged, replays_ours, pending) }
+    invariant if sides.are_comparable() { sides.is_under_way(merged, plan, pending) }
     invariant if sides.are_comparable() {
       every each: K {
         if sides.conflict_at(each) is some(conflict)
@@ -477,19 +485,20 @@ pub fn merge<K: Copy + Owned, V: Copy + Owned, E>(
 
     prove if sides.are_valid() { tree.is_fresh(before, base.config) }
     key = (after else before else panic("a change has an item")).entry().key
-    other = kept.root.find(key, base.config)
-    prove if sides.are_valid() { identical(other, kept.root.item_at(key, base.config)) }
+    found = far.root.find(key, base.config)
+    prove if sides.are_valid() { identical(found, far.root.item_at(key, base.config)) }
+    (original, other) = if plan.diffs_the_sides { (found, before) } else { (before, found) }
     prove if sides.are_valid() {
       tree.is_fresh(other, base.config) and tree.is_fresh(after, base.config)
     }
 
-    (our_item, their_item) = if replays_ours { (after, other) } else { (other, after) }
+    (our_item, their_item) = if plan.replays_ours { (after, other) } else { (other, after) }
     proof if sides.are_comparable() {
       prove identical(key, pending[0].key())
-      change_has_the_items(sides, replays_ours, merged, pending, before, our_item, their_item)
+      change_has_the_items(sides, plan, merged, pending, original, our_item, their_item)
     }
 
-    settled = merges.settle(before, our_item, their_item, base.config, resolve)
+    settled = merges.settle(original, our_item, their_item, base.config, resolve)
     prove if sides.are_valid() { tree.is_fresh(settled, base.config) }
     spec earlier = merged
     prove if sides.are_valid() { merged.is_sound() and tree.is_fresh(settled, merged.config) }
@@ -503,7 +512,7 @@ pub fn merge<K: Copy + Owned, V: Copy + Owned, E>(
     }
 
     proof if sides.are_comparable() {
-      replay_goes_on(sides, replays_ours, earlier, merged, pending, settled)
+      replay_goes_on(sides, plan, earlier, merged, pending, settled)
     }
 
     spec pending = changes.remaining()

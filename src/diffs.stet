@@ -85,18 +85,6 @@ pub Diff<K, V> is Iterator {
   }
 }
 
-// Whether `a` has fewer changes than `b`. This only reads as far as the shorter one goes.
-pub fn is_shorter<K: Copy + Owned, V: Copy + Owned>(
-  take a: Diff<K, V>,
-  take b: Diff<K, V>,
-) -> Bool {
-  while next_items(edit b) is not none {
-    if next_items(edit a) is none { return true }
-  }
-
-  false
-}
-
 // Returns the old and new items of the next key that differs. At least one of them is there.
 pub fn next_items<K: Copy + Owned, V: Copy + Owned>(
   edit diff: Diff<K, V>,

@@ -64,23 +64,66 @@ proof fn diff_applies_so_far<K: Copy + Owned, V: Copy + Owned>(
 
 spec fn ProllyMap.item_at(self, key: K) -> Item<K, V>? { @root.item_at(key, @config) }
 
+spec fn Sides.kept(self, plan: merges.Plan) -> ProllyMap<K, V> {
+  if plan.replays_ours { @theirs } else { @ours }
+}
+
+spec fn Sides.replayed(self, plan: merges.Plan) -> ProllyMap<K, V> {
+  if plan.replays_ours { @ours } else { @theirs }
+}
+
+// The map that the replayed side is diffed from.
+spec fn Sides.near(self, plan: merges.Plan) -> ProllyMap<K, V> {
+  if plan.diffs_the_sides { @kept(plan) } else { @base }
+}
+
+// Whatever the plan, its maps meet the conditions of a diff.
+proof fn replay_can_start<K: Copy + Owned, V: Copy + Owned>(
+  sides: Sides<K, V>,
+  plan: merges.Plan,
+  near: ProllyMap<K, V>,
+  replayed: ProllyMap<K, V>,
+) {
+  spec config = sides.base.config
+
+  require sides.are_valid()
+  require identical(near, sides.near(plan)), identical(replayed, sides.replayed(plan))
+
+  claim sides.base.root.is_sound(config) and sides.kept(plan).root.is_sound(config)
+  claim near.root.is_sound(config) and replayed.root.is_sound(config)
+  claim if sides.are_comparable() { tree.never_collide(near.root, replayed.root) }
+  claim near.differs_by(
+    diffs.changes_between(
+      walk.within(near.root.items(), KeyRange {}, config),
+      walk.within(replayed.root.items(), KeyRange {}, config),
+      config,
+    ),
+    replayed,
+    KeyRange {},
+  )
+
+  prove sides.base.is_sound() and sides.ours.is_sound() and sides.theirs.is_sound()
+  prove near.goes_with(replayed) by { cases plan.diffs_the_sides }
+  comparing_entries_gives_the_diff(near, replayed, KeyRange {})
+}
+
 // Partway through a merge, `pending` is the changes that have yet to be replayed. Their keys are
 // still as the other side has them, and the rest are done.
 spec fn Sides.is_under_way(
   self,
   merged: ProllyMap<K, V>,
-  replays_ours: Bool,
+  plan: merges.Plan,
   pending: [Change<K, V>],
 ) -> Bool {
   opaque
-  (kept, replayed) = if replays_ours { (@theirs, @ours) } else { (@ours, @theirs) }
+  (near, replayed) = (@near(plan), @replayed(plan))
   diffs.changes_ascend(pending, @base.config)
     and (every change in pending {
-      change.is_between(@base.entry_at(change.key()), replayed.entry_at(change.key()))
+      change.is_between(near.entry_at(change.key()), replayed.entry_at(change.key()))
     })
     and every key: K {
       if diffs.has_key(pending, key, @base.config) {
-        identical(merged.item_at(key), kept.item_at(key))
+        identical(merged.item_at(key), @kept(plan).item_at(key))
       } else {
         @conflict_at(key) is not none or identical(merged.entry_at(key), @unopposed_at(key))
       }
@@ -89,15 +132,12 @@ spec fn Sides.is_under_way(
 
 proof fn replay_starts<K: Copy + Owned, V: Copy + Owned>(
   sides: Sides<K, V>,
-  replays_ours: Bool,
+  plan: merges.Plan,
   changes: [Change<K, V>],
 ) {
-  spec kept = if replays_ours { sides.theirs } else { sides.ours }
-  spec replayed = if replays_ours { sides.ours } else { sides.theirs }
+  require sides.are_valid(), sides.near(plan).differs_by(changes, sides.replayed(plan), KeyRange {})
 
-  require sides.base.differs_by(changes, replayed, KeyRange {})
-
-  claim sides.is_under_way(kept, replays_ours, changes)
+  claim sides.is_under_way(sides.kept(plan), plan, changes)
   claim every key: K {
     sides.conflict_at(key) is none or diffs.has_key(changes, key, sides.base.config)
   }
@@ -124,7 +164,7 @@ proof fn digests_tell_at<K: Copy + Owned, V: Copy + Owned>(
 // The items that a merge has for the next change are those of the three maps.
 proof fn change_has_the_items<K: Copy + Owned, V: Copy + Owned>(
   sides: Sides<K, V>,
-  replays_ours: Bool,
+  plan: merges.Plan,
   merged: ProllyMap<K, V>,
   pending: [Change<K, V>],
   base: Item<K, V>?,
@@ -133,19 +173,19 @@ proof fn change_has_the_items<K: Copy + Owned, V: Copy + Owned>(
 ) {
   spec key = pending[0].key()
   spec config = sides.base.config
+  spec kept = if plan.replays_ours { theirs } else { ours }
+  spec replayed = if plan.replays_ours { ours } else { theirs }
 
-  require sides.are_comparable(),
-    pending.size > 0,
-    sides.is_under_way(merged, replays_ours, pending)
+  require sides.are_comparable(), pending.size > 0, sides.is_under_way(merged, plan, pending)
   require tree.is_fresh(base, config), tree.is_fresh(ours, config), tree.is_fresh(theirs, config)
   require pending[0].is_between(
-    base?.entry(),
-    if replays_ours { ours?.entry() } else { theirs?.entry() },
+    if plan.diffs_the_sides { kept?.entry() } else { base?.entry() },
+    replayed?.entry(),
   )
-  require if replays_ours {
-    identical(theirs, sides.theirs.item_at(key))
+  require if plan.diffs_the_sides {
+    identical(base, sides.base.item_at(key))
   } else {
-    identical(ours, sides.ours.item_at(key))
+    identical(kept, sides.kept(plan).item_at(key))
   }
 
   claim identical(base, sides.base.item_at(key))
@@ -182,7 +222,7 @@ proof fn entry_decides_item<K: Copy + Owned, V: Copy + Owned>(
 // Replaying the next change settles its key, in any spelling, and leaves the other keys alone.
 proof fn replay_goes_on<K: Copy + Owned, V: Copy + Owned>(
   sides: Sides<K, V>,
-  replays_ours: Bool,
+  plan: merges.Plan,
   earlier: ProllyMap<K, V>,
   merged: ProllyMap<K, V>,
   pending: [Change<K, V>],
@@ -190,11 +230,9 @@ proof fn replay_goes_on<K: Copy + Owned, V: Copy + Owned>(
 ) {
   spec key = pending[0].key()
   spec config = sides.base.config
-  spec kept = if replays_ours { sides.theirs } else { sides.ours }
+  spec kept = sides.kept(plan)
 
-  require sides.are_comparable(),
-    pending.size > 0,
-    sides.is_under_way(earlier, replays_ours, pending)
+  require sides.are_comparable(), pending.size > 0, sides.is_under_way(earlier, plan, pending)
   require identical(earlier.config, config), identical(merged.config, config)
   require if settled?.digest == kept.item_at(key)?.digest {
     identical(merged, earlier)
@@ -207,7 +245,7 @@ proof fn replay_goes_on<K: Copy + Owned, V: Copy + Owned>(
       and merges.digests_tell(settled, kept.item_at(key))
   }
 
-  claim sides.is_under_way(merged, replays_ours, pending[1..])
+  claim sides.is_under_way(merged, plan, pending[1..])
   claim every other: K {
     if tree.ties(other, key, config) {
       merged.item_at(other)?.digest == settled?.digest

@@ -1,11 +1,71 @@
-// What a three-way merge does with one key.
+// Which keys a three-way merge goes through, and what it does with each.
 
 import ./config { Config, Digest }
-import ./tree { Entry, Item }
+import ./diffs
+import ./tree { Chunk, Entry, Item }
+import ./walk { KeyRange }
 
 // A key that the two sides changed differently. A value is none where that map doesn't have the
 // key.
 pub data Conflict<K: Copy + Owned, V: Copy + Owned> { key: K, base: V?, ours: V?, theirs: V? }
+
+// A merge starts with the side that has more changes, or ours in a tie, and replays the other on
+// it. Only a key on which the replayed side differs from both of the other maps needs any work, so
+// its diff from either one will do.
+pub data Plan { replays_ours: Bool, diffs_the_sides: Bool }
+
+// Going by the sides' diff takes an extra pass, so it only pays if that diff is several times
+// shorter. Reading it more slowly than the others also spares the merges that can't use it.
+const changes_per_disagreement = 4
+
+// Reads the three diffs by turns until one ends, so this only pays for the closest two trees.
+pub fn plan<K: Copy + Owned, V: Copy + Owned>(
+  base: Chunk<K, V>,
+  ours: Chunk<K, V>,
+  theirs: Chunk<K, V>,
+  config: Config<K, V>,
+) -> Plan {
+  var their_changes = diffs.between(base, theirs, config, KeyRange {})
+  var our_changes = diffs.between(base, ours, config, KeyRange {})
+  var disagreements = diffs.between(ours, theirs, config, KeyRange {})
+  loop {
+    for _ in 0..changes_per_disagreement {
+      if diffs.next_items(edit their_changes) is none {
+        return Plan { replays_ours: false, diffs_the_sides: false }
+      }
+
+      if diffs.next_items(edit our_changes) is none {
+        return Plan { replays_ours: true, diffs_the_sides: false }
+      }
+    }
+
+    if diffs.next_items(edit disagreements) is none {
+      return Plan {
+        replays_ours: ours_changed_less(base, ours, theirs, config),
+        diffs_the_sides: true,
+      }
+    }
+  }
+}
+
+// A key on which the sides agree counts the same for both, so this only looks at the others.
+fn ours_changed_less<K: Copy + Owned, V: Copy + Owned>(
+  base: Chunk<K, V>,
+  ours: Chunk<K, V>,
+  theirs: Chunk<K, V>,
+  config: Config<K, V>,
+) -> Bool {
+  var disagreements = diffs.between(ours, theirs, config, KeyRange {})
+  var our_count = 0, their_count = 0
+  while diffs.next_items(edit disagreements) is some((our_item, their_item)) {
+    key = (our_item else their_item else panic("a change has an item")).entry().key
+    original = base.find(key, config)?.digest
+    our_count += Int(our_item?.digest != original)
+    their_count += Int(their_item?.digest != original)
+  }
+
+  our_count < their_count
+}
 
 type Choice = ours | theirs | ask
 

@@ -26,6 +26,12 @@ fn check(is_right: Bool, job: Str) {
   if not is_right { panic("{job} gave a wrong answer") }
 }
 
+fn with_file(manifest: Manifest, name: Str) -> Manifest {
+  var edited = manifest
+  edited.put(name, 0)
+  edited
+}
+
 fn without(manifest: Manifest, name: Str) -> Manifest {
   var edited = manifest
   edited.remove(name)
@@ -56,14 +62,12 @@ fn measure(size: Size) -> List<Timing> {
   shrunk = names.map(name => without(twin, name))
   var grown = copy base
   grown.put("README", 0)
+  empty = Manifest.new(base.config)
+  grown_twins = names.map(name => with_file(twin, "{name}pp"))
 
   [
     timed("get", at => check(base.has(names[at]), "get")),
-    timed("put", at => {
-      var edited = copy base
-      edited.put("{names[at]}pp", 0)
-      check(edited.size == size + 1, "put")
-    }),
+    timed("put", at => check(with_file(base, "{names[at]}pp").size == size + 1, "put")),
     timed("remove", at => check(without(base, names[at]).digest == shrunk[at].digest, "remove")),
     timed("scan", at => {
       check(base.scan(KeyRange { low: :including(names[at]) }).first()?.key == names[at], "scan")
@@ -85,6 +89,12 @@ fn measure(size: Size) -> List<Timing> {
       (ours, theirs) = if at % 2 == 0 { (grown, thinned) } else { (thinned, grown) }
       merged = prolly.merge(base, ours, theirs, _ => panic("the edits don't conflict"))
       check(merged.size == thinned.size + 1, "lopsided merge")
+    }),
+    timed("shared merge", at => {
+      // Since then, both sides have added every file, or else a third of them.
+      older = if at % 2 == 0 { empty } else { thinned }
+      merged = prolly.merge(older, grown, grown_twins[at], _ => panic("the edits don't conflict"))
+      check(merged.size == size + 2, "shared merge")
     }),
   ]
 }

@@ -130,12 +130,13 @@ const key_count = 1024
 type Values = List<Int?>
 
 // A change to a great many of the even keys, or of the gaps between them.
-type Sweep = add | update | remove | remove_run | mixed
+type Sweep = add | update | update_some | remove | remove_run | mixed
 
 fn Sweep.value_at(self, key: Int) -> Int? {
   match self {
     :add => 0
     :update => even_value(key, 1)
+    :update_some => even_value(key, Int(key % 10 == 0))
     :remove => if key % 4 == 0 { 0 } else { none }
     :remove_run => if key < key_count - 50 { none } else { even_value(key, 0) }
     :mixed => if key % 3 == 0 { none } else { 1 }
