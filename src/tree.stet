@@ -88,6 +88,9 @@ pub fn Chunk.find(self, key: K, config: Config<K, V>) -> read Item<K, V>? {
 pub fn Chunk.insert(edit self, item: Item<K, V>, config: Config<K, V>) {
   spec key = item.entry().key
 
+  // This is the only way into a tree, so none holds a key that's before itself.
+  proved require not config.is_before(key, key)
+
   claim if (old self).is_fresh(config) { @is_fresh(config) }
   claim if (old self).is_canonical(config) and (old self).item_at(key, config) is none {
     @is_canonical(config) and @is_edit_of(old self, key, item, config)
