@@ -15,11 +15,13 @@
 5. A diff lists exactly the entries that differ in its range, and applying a full diff to the old map gives the new one.
 6. A merge loses nobody's edit: it keeps what only one side changed, and asks me about each key that the two changed differently.
 7. An edit takes logarithmic time, and a diff about that for each change in its range, however large the map is. A scan pays only for its range, and a merge only for the keys that differ between the closest two of its three maps.
+8. No map ever holds a key that its ordering puts before itself, and no strict ordering is ever refused.
 
-Rules 5 and 6 need a collision-resistant hash, and rule 7 a well-spread one. All of them need an ordering and encoders that keep the rules in README.md.
+Rules 5 and 6 need a collision-resistant hash, and rule 7 a well-spread one. Rules 1 to 7 need an ordering and encoders that keep the rules in README.md.
 
 ## Other rules
 - If the ordering ties two keys, such as "Tea" and "tea", they are one key, and `put` keeps the newer spelling. The spelling is part of the contents, so it shows in digests and diffs.
+- `apply` takes its changes in turn, and stops at the first that's wrong. One that doesn't fit fails with `Mismatch`, even if its key is before itself. One that fits and has such a key panics, even if a later one doesn't fit.
 - The entry that settles a conflict has our spelling of its key, or theirs if we removed it.
 - If both sides have the same entry, a merge keeps the copy from the side that changed more keys, or ours in a tie. That only shows in what isn't encoded, such as the order of a Set.
 - The standard config sorts a Map or a Set wherever a value is written as one, even as a type's stand-in. It can't reach one inside a `json.AsText`, so such a type stops the build.

@@ -314,11 +314,7 @@ pub fn ProllyMap.apply(edit self, changes: [Change<K, V>]) fails Mismatch {
       }
     }
 
-    found = match change.after() {
-      some(entry) => edited.put_unhashed(Item.new(entry, @config))
-      none => edited.remove_unhashed(change.key())
-    }
-
+    found = edited.remove_unhashed(change.key())
     is_expected = match (found, change.before()) {
       (some(item), some(entry)) => item.holds(entry, @config)
       (none, none) => true
@@ -330,6 +326,7 @@ pub fn ProllyMap.apply(edit self, changes: [Change<K, V>]) fails Mismatch {
     }
 
     if not is_expected { fail Mismatch { index } }
+    if change.after() is some(entry) { edited.insert_unhashed(Item.new(entry, @config)) }
   }
 
   edited.rehash()
@@ -532,7 +529,7 @@ pub fn merge<K: Copy + Owned, V: Copy + Owned, E>(
   merged
 }
 
-// These three leave the digests out of date until the next `rehash`.
+// These four leave the digests out of date until the next `rehash`.
 fn ProllyMap.set_unhashed(edit self, key: K, item: Item<K, V>?) {
   claim identical(@config, old @config)
   claim if (old self).is_sound() and tree.is_fresh(item, @config) { @is_sound() }
@@ -560,16 +557,34 @@ fn ProllyMap.put_unhashed(edit self, item: Item<K, V>) -> Item<K, V>? {
 
   // A key that's spelled another way may have another rank, so the old item's cuts go too.
   replaced = @remove_unhashed(item.entry().key)
-  spec without = @root
-  @root.insert(item, @config)
-  @size += 1
-  proof if (old self).is_sound() and item.is_fresh(@config) {
-    prove without.is_sound(@config) and without.item_at(key, @config) is none
-    prove @root.is_canonical(@config) and @root.is_edit_of(without, key, item, @config)
-    tree.edit_shows_in_size(@root, without, key, item, @config)
+  @insert_unhashed(item)
+  replaced
+}
+
+// The item's key mustn't be in the map already.
+fn ProllyMap.insert_unhashed(edit self, item: Item<K, V>) {
+  spec can_add = (old self).is_sound()
+    and item.is_fresh(old @config)
+    and (old self).item_at(item.entry().key) is none
+
+  claim identical(@config, old @config)
+  claim if can_add {
+    @is_sound() and @root.is_edit_of(old @root, item.entry().key, item, @config)
   }
 
-  replaced
+  // No search would find such a key again.
+  key = item.entry().key
+  if @config.is_before(key, key) {
+    panic("`is_before` has to be strict, like `<` and unlike `<=`")
+  }
+
+  @root.insert(item, @config)
+  @size += 1
+  proof if can_add {
+    prove (old @root).is_sound(@config)
+    prove @root.is_canonical(@config) and @root.is_edit_of(old @root, key, item, @config)
+    tree.edit_shows_in_size(@root, old @root, key, item, @config)
+  }
 }
 
 fn ProllyMap.remove_unhashed(edit self, key: K) -> Item<K, V>? {

@@ -14,6 +14,7 @@ pub const default_chunk_size = 16
 
 pub data Config<K, V> {
   // A strict order, as `<` is. If neither of two keys is before the other, they're the same key.
+  // Storing a key that's before itself panics, and nothing else about the order is checked.
   is_before: fn(K, K) -> Bool,
 
   // These have to give the same bytes for the same key or value, and other bytes for any other.

@@ -115,3 +115,12 @@ test "a call that stores nothing isn't refused for its ordering" {
   expect map.apply([:removed(entry)]) fails Mismatch { index: 0 }
   expect map.apply([:updated(entry, entry)]) fails Mismatch { index: 0 }
 }
+
+test "apply panics at a key that's before itself, ahead of a later mismatch" {
+  empty = ProllyMap.new(Config<Text, Int> { ..Config.standard(), is_before: is_at_most })
+  entry = Entry<Text, Int> { key: "a", value: 1 }
+  expect panic_of(() => {
+    var map = copy empty
+    map.apply([:added(entry), :removed(Entry { key: "b", value: 1 })])
+  }) == refusal
+}
