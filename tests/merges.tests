@@ -65,12 +65,16 @@ test "a merge agrees with merging each entry" (
   expect_merge(base, ours, ours.after(their_steps))
 }
 
+// A merge only goes by the sides' diff if that's much shorter than what they share.
+type ManySteps = List<Step> where it.size <= 64
+type FewSteps = List<Step> where it.size <= 8
+
 test "a merge agrees with merging each entry, when the sides share changes" (
   setup: Setup,
-  start: List<Step>,
-  shared_steps: List<Step>,
-  our_steps: List<Step>,
-  their_steps: List<Step>,
+  start: ManySteps,
+  shared_steps: ManySteps,
+  our_steps: FewSteps,
+  their_steps: FewSteps,
 ) {
   base = Pair.of(setup.config(), start, each(Ordering.all))
   shared = base.after(shared_steps)
@@ -84,10 +88,10 @@ fn marked(pair: Pair, mark: Int) -> ProllyMap<Int, Set<Int>> {
 }
 
 test "a value that both sides have comes from the one that changed more, or else from ours" (
-  start: List<Step>,
-  shared_steps: List<Step>,
-  our_steps: List<Step>,
-  their_steps: List<Step>,
+  start: ManySteps,
+  shared_steps: ManySteps,
+  our_steps: FewSteps,
+  their_steps: FewSteps,
 ) {
   original = Pair.of(Config.standard(), start)
   shared = original.after(shared_steps + [:fill(10, each(10, 30))])
@@ -109,7 +113,7 @@ test "each mix of edits to one key merges, whichever sides changed other keys" {
       for theirs in states {
         expect_merge(base, ours.after([:fill(10, 14)]), theirs)
         expect_merge(base, ours, theirs.after([:fill(10, 14)]))
-        expect_merge(base, ours.after([:fill(10, 14)]), theirs.after([:fill(10, 14)]))
+        expect_merge(base, ours.after([:fill(10, 24)]), theirs.after([:fill(10, 24)]))
       }
     }
   }
@@ -124,7 +128,7 @@ test "each mix of spellings and values of one key merges, whichever sides change
       for theirs in states {
         expect_merge(base, ours.after([:fill(10, 14)]), theirs)
         expect_merge(base, ours, theirs.after([:fill(10, 14)]))
-        expect_merge(base, ours.after([:fill(10, 14)]), theirs.after([:fill(10, 14)]))
+        expect_merge(base, ours.after([:fill(10, 24)]), theirs.after([:fill(10, 24)]))
       }
     }
   }
