@@ -1,11 +1,7 @@
 # Notes
 
 ## Open questions
-- SPEC.md doesn't say when two values are "the same". Here, entries are the same if their keys and values are encoded as the same bytes, since that's all that a digest can see. So 0.0 and -0.0 differ, and a NaN is the same as a NaN. Under the standard config, Maps or Sets with the same members are the same, in whatever order they were filled. So a merge drops an edit that only reorders a Map.
-- Should a skipped field count as part of a value? The standard config can't tell a cache from a field that matters, so it refuses the type. The alternative is to accept it for values, and let merges drop edits to that field.
-- Is it enough to trust a type's stand-in? If one leaves out a field, diffs miss changes to that field, and if it lists a Set's members, equal values get different digests. Refusing stand-ins would rule out dates and UUIDs too.
-- Should a chunk have a greatest size? It has none, so 100,000 keys that were chosen against the default hash make one chunk, which takes 12 seconds to build and 4 ms to edit. A keyed hash prevents that. A limit would too, but it would change the boundary rule and the digests.
-- "Persistent" is taken to mean that old versions stay usable and share memory with new ones. Nothing is saved to disk.
+None.
 
 ## Rules that must always hold
 1. Two maps with the same entries and settings have the same chunks and root digest, however they were edited.
@@ -20,6 +16,7 @@
 Rules 5 and 6 need a collision-resistant hash, and rule 7 a well-spread one. Rules 1 to 7 need an ordering and encoders that keep the rules in README.md.
 
 ## Other rules
+- Entries are the same if their keys and values are encoded as the same bytes. So 0.0 and -0.0 differ, and a NaN is the same as a NaN. Under the standard config, reordering a Map or a Set is no edit, so a merge may drop it.
 - If the ordering ties two keys, such as "Tea" and "tea", they are one key, and `put` keeps the newer spelling. The spelling is part of the contents, so it shows in digests and diffs.
 - `apply` takes its changes in turn, and stops at the first that's wrong. One that doesn't fit fails with `Mismatch`, even if its key is before itself. One that fits and has such a key panics, even if a later one doesn't fit.
 - The entry that settles a conflict has our spelling of its key, or theirs if we removed it.
