@@ -103,7 +103,7 @@ proof fn replay_can_start<K: Copy + Owned, V: Copy + Owned>(
   )
 
   prove sides.base.is_sound() and sides.ours.is_sound() and sides.theirs.is_sound()
-  prove near.goes_with(replayed) by { cases plan.diffs_the_sides }
+  prove near.goes_with(replayed)
   comparing_entries_gives_the_diff(near, replayed, KeyRange {})
 }
 
