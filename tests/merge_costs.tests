@@ -32,25 +32,23 @@ fn expect_cheap_merge<K: Copy + Owned + Equal>(
   sides: Sides<K>,
   answer: Answer,
   expected: Outcome<K>,
+  paths_opened: Int = 10,
 ) {
   levels = [sides.base, sides.ours, sides.theirs].map(map => map.chunks()[0].level + 1)
-  expect_within(
-    (differences + 1) * max(levels[0], max(levels[1], levels[2])),
-    sides,
-    answer,
-    expected,
-  )
+  path_chunks = (differences + 1) * max(levels[0], max(levels[1], levels[2]))
+  expect_within(path_chunks, paths_opened * path_chunks, sides, answer, expected)
 }
 
 fn expect_within<K: Copy + Owned + Equal>(
   path_chunks: Int,
+  most_opened: Int,
   sides: Sides<K>,
   answer: Answer,
   expected: Outcome<K>,
 ) {
   tested claim tree.child_index.calls.size <= 5 * path_chunks
   tested claim tree.hash_digests.calls.size <= 2 * path_chunks
-  tested claim walk.Scan.open_chunk.calls.size <= 10 * path_chunks
+  tested claim walk.Scan.open_chunk.calls.size <= most_opened
 
   var asked = List<Conflict<K, Int>>()
   merged = some(prolly.merge(sides.base, sides.ours, sides.theirs, conflict => {
@@ -164,19 +162,21 @@ fn map_of(values: Values, salted: Config<Int, Int>) -> Numbers {
   Numbers.of_pairs(salted, pairs)
 }
 
-test "a merge pays for the closest two of its maps, whichever they are" (
+// Two of the maps are a few edits apart, and the one at `far_at` is a sweep away from them.
+fn expect_closest_two_pay(
   setup: Setup,
   sweep: Sweep,
   is_undone: Bool,
   first: FewEdits,
   second: FewEdits,
+  far_at: Size,
 ) {
   before: Values = List.filled_by(key_count, key => even_value(key, 0))
   after: Values = List.filled_by(key_count, key => sweep.value_at(key))
   (near, far) = if is_undone { (before, after) } else { (after, before) }
   var maps: List<Values> = [edited(near, first), edited(near, second)]
   differences = List.filled_by(key_count, key => maps[0][key] != maps[1][key]).count(it => it)
-  maps.insert(each(0..3), far)
+  maps.insert(far_at, far)
   (base, ours, theirs) = (maps[0], maps[1], maps[2])
 
   var merged = copy ours, asked = List<Conflict<Int, Int>>()
@@ -195,5 +195,23 @@ test "a merge pays for the closest two of its maps, whichever they are" (
     theirs: map_of(theirs, salted),
   }
 
-  expect_cheap_merge(differences, sides, :ours, Outcome { merged: map_of(merged, salted), asked })
+  // For each difference, a merge reads up to 11 changes from its diffs. If those are spread thinly,
+  // each may open a path of its own in both maps.
+  paths_opened = if sweep is :update_some { 2 * 11 } else { 10 }
+  expected = Outcome { merged: map_of(merged, salted), asked }
+  expect_cheap_merge(differences, sides, :ours, expected, paths_opened)
+}
+
+test "a merge pays for the closest two of its maps, whichever they are" (
+  setup: Setup,
+  sweep: Sweep,
+  is_undone: Bool,
+  first: FewEdits,
+  second: FewEdits,
+) {
+  expect_closest_two_pay(setup, sweep, is_undone, first, second, each(0..3))
+}
+
+test "a merge skips shared changes that are spread thinly over a tall tree" {
+  expect_closest_two_pay(Setup { salt: 2, chunk_size: 2 }, :update_some, false, [(1, 0)], [], 0)
 }
