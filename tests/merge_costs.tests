@@ -195,11 +195,10 @@ fn expect_closest_two_pay(
     theirs: map_of(theirs, salted),
   }
 
-  // For each difference, a merge reads up to 11 changes from its diffs. If those are spread thinly,
-  // each may open a path of its own in both maps.
-  paths_opened = if sweep is :update_some { 2 * 11 } else { 10 }
+  // For each difference, a merge reads up to 11 changes from its diffs. If those are far apart, or
+  // have keys of high rank between them, each may open a path of its own in both maps.
   expected = Outcome { merged: map_of(merged, salted), asked }
-  expect_cheap_merge(differences, sides, :ours, expected, paths_opened)
+  expect_cheap_merge(differences, sides, :ours, expected, paths_opened: 2 * 11)
 }
 
 test "a merge pays for the closest two of its maps, whichever they are" (
@@ -214,4 +213,8 @@ test "a merge pays for the closest two of its maps, whichever they are" (
 
 test "a merge skips shared changes that are spread thinly over a tall tree" {
   expect_closest_two_pay(Setup { salt: 2, chunk_size: 2 }, :update_some, false, [(1, 0)], [], 0)
+}
+
+test "a merge skips shared changes that start among keys of high rank" {
+  expect_closest_two_pay(Setup { salt: 20, chunk_size: 2 }, :add, false, [], [], 0)
 }
