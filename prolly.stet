@@ -7,6 +7,7 @@ part src/map_lemmas
 import ./src/config as configs
 import ./src/diffs
 import ./src/merges
+import ./src/saving
 import ./src/tree { Chunk, Item }
 import ./src/walk
 
@@ -21,6 +22,7 @@ pub type Scan<K: Copy + Owned, V: Copy + Owned> = walk.Scan<K, V>
 pub type Change<K: Copy + Owned, V: Copy + Owned> = diffs.Change<K, V>
 pub type Diff<K: Copy + Owned, V: Copy + Owned> = diffs.Diff<K, V>
 pub type Conflict<K: Copy + Owned, V: Copy + Owned> = merges.Conflict<K, V>
+pub trait Store = saving.Store
 
 // Copying a map takes constant time, and the copies share every chunk that neither has changed.
 pub type ProllyMap<K: Copy + Owned, V: Copy + Owned> {
@@ -529,6 +531,14 @@ pub fn merge<K: Copy + Owned, V: Copy + Owned, E>(
   merged
 }
 
+// Writes the chunks that the store lacks, each as a block under its digest. The map's digest then
+// names this version. If a call on the store fails, so does the save, and it's safe to try again.
+pub fn ProllyMap.save<K: Copy + Owned, V: Copy + Owned, S: Store>(self, edit store: S)
+    fails S.Failure {
+  var written = Set<Digest>()
+  saving.save(@root, @config, edit store, edit written)
+}
+
 // These four leave the digests out of date until the next `rehash`.
 fn ProllyMap.set_unhashed(edit self, key: K, item: Item<K, V>?) {
   claim identical(@config, old @config)
@@ -623,7 +633,7 @@ pub fn ProllyMap.chunks(self) -> List<ChunkInfo> {
   for level in reverse 0..=@root.level {
     var below = List<Chunk<K, V>>()
     for chunk in row {
-      digest = chunk.digest else panic("every edit ends with a rehash")
+      digest = chunk.hashed()
       match chunk.body {
         :leaf(items) => infos.push(ChunkInfo { level, size: items.size, digest })
         :branch(_, children) => {

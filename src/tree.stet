@@ -51,6 +51,9 @@ pub fn Item.into_value(take self) -> V { @shared.into_owned().value }
 
 pub fn Chunk.empty() -> Chunk<K, V> { Chunk { level: 0, body: :leaf(Frozen.of(List())) } }
 
+// The digest of a chunk that isn't in the middle of an edit.
+pub fn Chunk.hashed(self) -> Digest { @digest else panic("every edit ends with a rehash") }
+
 // Returns where `key` is or would go among a leaf's items.
 fn item_index<K: Copy + Owned, V: Copy + Owned>(
   items: [Item<K, V>],

@@ -1,0 +1,82 @@
+// A save writes just the blocks that a store lacks, and may stop at any point.
+import codec
+import prolly { Config, Digest }
+import ./model { Pair, Setup, Step }
+import ./stores { MemoryStore, Outage, Texts, as_utf8, map_a, map_b, pairs_of_a, store_of }
+
+test "each chunk is written once, and a twin adds nothing" {
+  a = map_a()
+  expect codec.hex(a.digest).starts_with("2e9eb8af") and a.chunks()[0].level == 3
+
+  var store = MemoryStore {}
+  expect store.add(a) == 298
+  expect store.add(Texts.of_pairs(as_utf8, pairs_of_a().reversed())) == 0
+  expect store.questions == 1
+}
+
+test "a map with no entries is one block" {
+  empty = Texts.new(as_utf8)
+  expect store_of(empty).blocks == Map.of_pairs([(empty.digest, [u8(2)].list())])
+}
+
+test "one change writes one path" {
+  var store = store_of(map_a())
+  expect store.add(map_b()) == 4
+  expect store.questions <= 50
+}
+
+test "blocks are laid out as README.md says" {
+  long = "x".repeat(300)
+  leaf = Texts.of_pairs(as_utf8, [("egg", ""), ("ham", long)])
+  expect store_of(leaf).blocks[leaf.digest]
+    == concat([[2, 3], "egg", [0, 3], "ham", [172, 2], long])
+
+  a = map_a()
+  children = a.chunks().filter(chunk => chunk.level == 2).flat_map(chunk => chunk.digest.list())
+  expect store_of(a).blocks[a.digest] == concat([[3], children])
+}
+
+test "a save fails with the store's error, and the next one writes the rest" {
+  a = map_a()
+  var store = MemoryStore { failing_write: 100 }
+  expect a.save(edit store) fails Outage {}
+  expect store.blocks.size == 99
+
+  store.failing_write = none
+  expect store.add(a) == 199
+}
+
+fn digests_of(pair: Pair) -> Set<Digest> { Set.of(pair.map.chunks().map(chunk => chunk.digest)) }
+
+type Call = Int where 1 <= it <= 40
+data Save { steps: List<Step>, failing_question: Call?, failing_write: Call? }
+
+test "saves add just what's lacking, and leave no gap wherever they stop" (
+  setup: Setup,
+  saves: List<Save>,
+) {
+  var store = MemoryStore {}, pair = Pair.of(setup.config(), [:fill(0, 30)])
+  for save in saves {
+    pair = pair.after(save.steps)
+    wanted = Set.of(store.blocks.keys()).union(digests_of(pair))
+    store.failing_question = save.failing_question
+    store.failing_write = save.failing_write
+    _ = store.add(pair.map) catch Outage(_) {
+      expect store.questions == save.failing_question or store.writes == save.failing_write
+      expect store.has_no_gap() and wanted.has_all(Set.of(store.blocks.keys()))
+      continue
+    }
+
+    expect store.has_no_gap() and Set.of(store.blocks.keys()) == wanted
+  }
+}
+
+// Keys get their usual ranks, but all chunks have one digest.
+fn colliding(message: [u8]) -> Digest {
+  if message[0] < 2 { as_utf8.hash(message) } else { [0; 32] }
+}
+
+test "not even a collision makes a save overwrite a block" {
+  map = Texts.of_pairs(Config { ..as_utf8, hash: colliding }, pairs_of_a())
+  expect store_of(map).writes == 1
+}

@@ -1,0 +1,73 @@
+// A store in memory, and the maps that the tests of saving and loading share.
+import prolly { Config, Digest, ProllyMap, Store }
+
+pub data Outage {}
+
+// It fails the test that overwrites a block.
+pub data MemoryStore {
+  blocks: Map<Digest, List<u8>> = Map(),
+  questions: Int = 0,
+  writes: Int = 0,
+
+  // Which question and which write fail, counting from 1.
+  failing_question: Int? = none,
+  failing_write: Int? = none,
+}
+
+pub MemoryStore is Store {
+  fn has(edit self, digest: Digest) -> Bool fails Outage {
+    @questions += 1
+    if @questions == @failing_question { fail Outage {} }
+    @blocks.has(digest)
+  }
+
+  fn write(edit self, digest: Digest, take block: List<u8>) fails Outage {
+    @writes += 1
+    if @writes == @failing_write { fail Outage {} }
+    expect not @blocks.has(digest)
+    @blocks[digest] = block
+  }
+}
+
+// Saves a map, and returns how many blocks that wrote.
+pub fn MemoryStore.add<K: Copy + Owned, V: Copy + Owned>(
+  edit self,
+  map: ProllyMap<K, V>,
+) -> ignorable Int {
+  @questions = 0
+  @writes = 0
+  map.save(edit self)
+  @writes
+}
+
+pub fn store_of<K: Copy + Owned, V: Copy + Owned>(map: ProllyMap<K, V>) -> MemoryStore {
+  var store = MemoryStore {}
+  store.add(map)
+  store
+}
+
+// The digests that a block lists, going by the layout in README.md.
+pub fn children_in(block: [u8]) -> List<Digest> {
+  if block[0] != 3 { return [] }
+  block[1..].chunks(32).map(bytes => {
+    var digest: Digest = [0; 32]
+    for at, byte in bytes { digest[at] = byte }
+    digest
+  })
+}
+
+// What a save trusts: the store has all that's beneath each of its chunks.
+pub fn MemoryStore.has_no_gap(self) -> Bool {
+  @blocks.all((_, block) => children_in(block).all(child => @blocks.has(child)))
+}
+
+pub type Texts = ProllyMap<Text, Text>
+
+fn is_before(a: Text, b: Text) -> Bool { a < b }
+fn to_utf8(text: Text) -> List<u8> { copy text.bytes }
+
+pub const as_utf8 = Config<Text, Text> { is_before, encode_key: to_utf8, encode_value: to_utf8 }
+
+pub fn pairs_of_a() -> List<(Text, Text)> { List.filled_by(4096, n => ("n{n}", "0")) }
+pub fn map_a() -> Texts { Texts.of_pairs(as_utf8, pairs_of_a()) }
+pub fn map_b() -> Texts { Texts.of_pairs(as_utf8, pairs_of_a() + [("n7", "1")]) }
