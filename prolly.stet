@@ -38,13 +38,12 @@ pub type ProllyMap<K: Copy + Owned, V: Copy + Owned> {
   claim every pub method { identical(@config, old @config) }
 
 // True of every map whose config has a proper ordering.
-pub spec fn ProllyMap.is_valid(self) -> Bool { @is_sound() and @root.digest == @digest }
-
-// What holds between the edits of a batch, while the digests are out of date.
-spec fn ProllyMap.is_sound(self) -> Bool {
-  opaque
-  @root.is_sound(@config) and @size == @root.items().size
+pub spec fn ProllyMap.is_valid(self) -> Bool {
+  @is_sound() and @root.digest == @digest and @size == @root.entry_count
 }
+
+// What holds between the edits of a batch, while the digests and the size are out of date.
+spec fn ProllyMap.is_sound(self) -> Bool { @root.is_sound(@config) }
 
 pub spec fn ProllyMap.entries(self) -> [Entry<K, V>] { @root.items().map(item => item.entry()) }
 
@@ -89,6 +88,7 @@ pub proof fn entries_are_the_contents<K: Copy + Owned, V: Copy + Owned>(map: Pro
   }
 
   tree.items_are_the_contents(map.root, map.config)
+  tree.count_is_right(map.root, map.config)
 }
 
 // History independence: maps with the same config and entries have the same chunks and root digest.
@@ -114,7 +114,7 @@ pub fn ProllyMap.new(take config: Config<K, V>) -> ProllyMap<K, V> {
 
   var root = Chunk<K, V>.empty()
   digest = root.rehash(config)
-  ProllyMap { digest, size: 0, config, root }
+  ProllyMap { digest, size: root.entry_count, config, root }
 }
 
 // Makes a map of these keys and values, which may be in any order. The last value for a key wins.
@@ -157,6 +157,7 @@ pub spec fn last_entry<K: Copy + Owned, V: Copy + Owned>(
 pub fn ProllyMap.is_empty(self) -> Bool {
   claim if @is_valid() { result == @entries().is_empty() }
 
+  proof if @is_valid() { tree.count_is_right(@root, @config) }
   @size == 0
 }
 
@@ -539,7 +540,7 @@ pub fn ProllyMap.save<K: Copy + Owned, V: Copy + Owned, S: Store>(self, edit sto
   saving.save(@root, @config, edit store, edit written)
 }
 
-// These four leave the digests out of date until the next `rehash`.
+// These four leave the digests and the size out of date until the next `rehash`.
 fn ProllyMap.set_unhashed(edit self, key: K, item: Item<K, V>?) {
   claim identical(@config, old @config)
   claim if (old self).is_sound() and tree.is_fresh(item, @config) { @is_sound() }
@@ -589,12 +590,6 @@ fn ProllyMap.insert_unhashed(edit self, item: Item<K, V>) {
   }
 
   @root.insert(item, @config)
-  @size += 1
-  proof if can_add {
-    prove (old @root).is_sound(@config)
-    prove @root.is_canonical(@config) and @root.is_edit_of(old @root, key, item, @config)
-    tree.edit_shows_in_size(@root, old @root, key, item, @config)
-  }
 }
 
 fn ProllyMap.remove_unhashed(edit self, key: K) -> Item<K, V>? {
@@ -608,11 +603,6 @@ fn ProllyMap.remove_unhashed(edit self, key: K) -> Item<K, V>? {
   proof if @is_sound() { tree.spelling_is_ignored(@root, key, @config) }
   item: Item<K, V> = try @root.find(key, @config)
   @root.remove(key, @config)
-  @size -= 1
-  proof if (old self).is_sound() {
-    tree.edit_shows_in_size(@root, old @root, key, none, @config)
-  }
-
   item
 }
 
@@ -621,7 +611,7 @@ fn ProllyMap.rehash(edit self) {
   claim if (old self).is_sound() { @is_valid() and @root.searches_like(old @root, @config) }
 
   @digest = @root.rehash(@config)
-  proof if (old self).is_sound() { tree.same_items_same_size(@root, old @root, @config) }
+  @size = @root.entry_count
 }
 
 // A leaf is at level 0, and its size counts its entries. A branch's counts its children.

@@ -232,94 +232,32 @@ proof fn search_agrees<K: Copy + Owned, V: Copy + Owned>(
   }
 }
 
-pub proof fn look_up_in_tail<K: Copy + Owned, V: Copy + Owned>(
-  items: [Item<K, V>],
+pub proof fn count_is_right<K: Copy + Owned, V: Copy + Owned>(
+  chunk: Chunk<K, V>,
   config: Config<K, V>,
 ) {
-  require is_order(config), items_ascend(items, config), items.size > 0
+  require chunk.is_ordered(config), chunk.is_fresh(config), chunk.digest is not none
+  decreases chunk.level
+  claim chunk.entry_count == chunk.items().size
 
-  spec first = items[0].entry().key
-  claim items_ascend(items[1..], config)
-  claim identical(look_up(items, first, config), some(items[0]))
-  claim every key: K {
-    if config.is_before(key, first) { look_up(items, key, config) is none }
+  if chunk.body is :branch(_, children) {
+    prove every i in 0..children.size { children[i].entry_count == children[i].items().size } by {
+      count_is_right(children[i], config)
+    }
+
+    prove every n in 0..children.size + 1 {
+      children[..n].sum(child => child.entry_count) == items_of(children[..n]).size
+    } by {
+      if n > 0 {
+        prove identical(
+          items_of(children[..n]),
+          items_of(children[..n - 1]) + children[n - 1].items(),
+        )
+      }
+    }
+
+    prove chunk.entry_count == items_of(children[..children.size]).size
   }
-
-  claim every key: K {
-    identical(
-      look_up(items[1..], key, config),
-      if config.is_before(first, key) { look_up(items, key, config) } else { none },
-    )
-  }
-}
-
-// 1 if there's a key and the list has it, or else 0.
-spec fn count_at<K: Copy + Owned, V: Copy + Owned>(
-  items: [Item<K, V>],
-  key: K?,
-  config: Config<K, V>,
-) -> Int {
-  if key is some(held) and look_up(items, held, config) is not none { 1 } else { 0 }
-}
-
-// Apart from any item for `key`, lists that have the same items are the same size.
-proof fn sizes_match<K: Copy + Owned, V: Copy + Owned>(
-  a: [Item<K, V>],
-  b: [Item<K, V>],
-  key: K?,
-  config: Config<K, V>,
-) {
-  require is_order(config), items_ascend(a, config), items_ascend(b, config)
-  require every other: K {
-    (key is some(held) and ties(other, held, config))
-      or identical(look_up(a, other, config), look_up(b, other, config))
-  }
-
-  decreases a.size + b.size
-  claim a.size - count_at(a, key, config) == b.size - count_at(b, key, config)
-
-  if a.size > 0 { look_up_in_tail(a, config) }
-  if b.size > 0 { look_up_in_tail(b, config) }
-  if a.size > 0 and key is some(held) and ties(a[0].entry().key, held, config) {
-    sizes_match(a[1..], b, key, config)
-  } else if b.size > 0 and key is some(held) and ties(b[0].entry().key, held, config) {
-    sizes_match(a, b[1..], key, config)
-  } else if a.size > 0 or b.size > 0 {
-    sizes_match(a[1..], b[1..], key, config)
-  }
-}
-
-pub proof fn edit_shows_in_size<K: Copy + Owned, V: Copy + Owned>(
-  after: Chunk<K, V>,
-  before: Chunk<K, V>,
-  key: K,
-  item: Item<K, V>?,
-  config: Config<K, V>,
-) {
-  require after.is_ordered(config),
-    before.is_ordered(config),
-    after.is_edit_of(before, key, item, config)
-  claim after.items().size - Int(item is not none)
-    == before.items().size - Int(before.item_at(key, config) is not none)
-
-  // Both lists are sorted, and agree with their trees.
-  items_are_the_contents(after, config)
-  items_are_the_contents(before, config)
-  sizes_match(after.items(), before.items(), key, config)
-}
-
-pub proof fn same_items_same_size<K: Copy + Owned, V: Copy + Owned>(
-  a: Chunk<K, V>,
-  b: Chunk<K, V>,
-  config: Config<K, V>,
-) {
-  require a.is_ordered(config), b.is_ordered(config), a.searches_like(b, config)
-  claim a.items().size == b.items().size
-
-  // Both lists are sorted, and agree with their trees.
-  items_are_the_contents(a, config)
-  items_are_the_contents(b, config)
-  sizes_match(a.items(), b.items(), none, config)
 }
 
 pub spec fn are_fresh<K: Copy + Owned, V: Copy + Owned>(

@@ -282,14 +282,17 @@ spec fn Chunk.is_rehash_of(self, before: Chunk<K, V>, config: Config<K, V>) -> B
     and @digest is not none
 }
 
-// No digest in this tree is out of date, though some may have been cleared.
+// No digest in this tree is out of date, nor the count beside it, though some may have been
+// cleared.
 pub spec fn Chunk.is_fresh(self, config: Config<K, V>) -> Bool {
   match @body {
     :leaf(items) => @digest is none
-      or @digest == hash_digests(:leaf, items.map(item => some(item.digest)), config)
+      or (@digest == hash_digests(:leaf, items.map(item => some(item.digest)), config)
+        and @entry_count == items.size)
     :branch(_, children) => {
       digests = children.map(child => child.digest)
       (@digest is none or @digest == hash_digests(:branch, digests, config))
+        and (@digest is none or @entry_count == children.sum(child => child.entry_count))
         and every i in 0..children.size {
           children[i].is_fresh(config) and (@digest is none or children[i].digest is not none)
         }

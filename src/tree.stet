@@ -23,6 +23,10 @@ pub data Chunk<K: Copy + Owned, V: Copy + Owned> {
   level: Size,
   body: Body<K, V>,
   digest: Digest? = none,
+
+  // How many entries are in or beneath it, so that a load needn't go through the chunks that it
+  // shares. This is out of date while the digest is cleared.
+  entry_count: Size = 0,
 }
 
 // A branch's keys are its cuts: the key that ends each of its children but the last.
@@ -274,7 +278,7 @@ fn Chunk.join(edit self, cut: K, rest: Chunk<K, V>, config: Config<K, V>) {
   }
 }
 
-// Fills in the digests that edits have cleared, and returns this chunk's.
+// Fills in the digests that edits have cleared, and the counts beside them. Returns this chunk's.
 pub fn Chunk.rehash(edit self, config: Config<K, V>) -> Digest {
   claim @digest == result
   claim @is_rehash_of(old self, config)
@@ -297,7 +301,15 @@ pub fn Chunk.rehash(edit self, config: Config<K, V>) -> Digest {
 
   digest = @body.digest(config)
   @digest = digest
+  @entry_count = @body.entry_count()
   digest
+}
+
+fn Body.entry_count(self) -> Size {
+  match self {
+    :leaf(items) => items.size
+    :branch(_, children) => children.sum(child => child.entry_count)
+  }
 }
 
 fn Body.digest(self, config: Config<K, V>) -> Digest {
