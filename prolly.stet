@@ -4,8 +4,10 @@ pub module
 
 part src/map_lemmas
 
+import ./src/blocks
 import ./src/config as configs
 import ./src/diffs
+import ./src/loading
 import ./src/merges
 import ./src/saving
 import ./src/tree { Chunk, Item }
@@ -22,6 +24,8 @@ pub type Scan<K: Copy + Owned, V: Copy + Owned> = walk.Scan<K, V>
 pub type Change<K: Copy + Owned, V: Copy + Owned> = diffs.Change<K, V>
 pub type Diff<K: Copy + Owned, V: Copy + Owned> = diffs.Diff<K, V>
 pub type Conflict<K: Copy + Owned, V: Copy + Owned> = merges.Conflict<K, V>
+pub type Decoders<K, V> = blocks.Decoders<K, V>
+pub type BadBlock = loading.BadBlock
 pub trait Store = saving.Store
 
 // Copying a map takes constant time, and the copies share every chunk that neither has changed.
@@ -538,6 +542,18 @@ pub fn ProllyMap.save<K: Copy + Owned, V: Copy + Owned, S: Store>(self, edit sto
     fails S.Failure {
   var written = Set<Digest>()
   saving.save(@root, @config, edit store, edit written)
+}
+
+// Loads the version that has this digest. `read_block` returns none for a block that the store
+// lacks, and if it fails, so does the load. `decoders` have to undo the config's encoders.
+pub fn load_with<K: Copy + Owned, V: Copy + Owned, E>(
+  take config: Config<K, V>,
+  decoders: Decoders<K, V>,
+  digest: Digest,
+  read_block: fn(Digest) -> List<u8>? fails E,
+) -> ProllyMap<K, V> fails BadBlock | E {
+  root = loading.load(config, decoders, digest, read_block)
+  ProllyMap { digest, size: root.entry_count, config, root }
 }
 
 // These four leave the digests and the size out of date until the next `rehash`.

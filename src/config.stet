@@ -62,6 +62,9 @@ internal fn Config.entry_digest(self, key: [u8], value: [u8]) -> Digest {
   @hash(concat([[Kind.entry.tag], u64(key.size).le_bytes(), key, value]))
 }
 
+// A rank counts digits of a 64-bit number.
+internal const max_rank = 64
+
 // The boundary rule. Returns the number of levels, from the leaves up, at which a chunk ends after
 // this encoded key. The value has no say, so changing one never reshapes the tree.
 internal fn Config.rank(self, key: [u8]) -> Size {

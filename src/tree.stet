@@ -6,7 +6,7 @@
 // An edit only clears the digests on its path, and `rehash` fills them in. So a batch of edits
 // hashes each chunk once.
 
-part contents, invariants, uniqueness
+part assembly, contents, invariants, uniqueness
 
 import ./config { Config, Digest, Kind }
 
@@ -95,7 +95,7 @@ pub fn Chunk.find(self, key: K, config: Config<K, V>) -> read Item<K, V>? {
 pub fn Chunk.insert(edit self, item: Item<K, V>, config: Config<K, V>) {
   spec key = item.entry().key
 
-  // This is the only way into a tree, so none holds a key that's before itself.
+  // This and `leaf_of` are the only ways into a tree, so none holds a key that's before itself.
   proved require not config.is_before(key, key)
 
   claim if (old self).is_fresh(config) { @is_fresh(config) }

@@ -44,6 +44,7 @@ test "a save fails with the store's error, and the next one writes the rest" {
 
   store.failing_write = none
   expect store.add(a) == 199
+  expect store.load(a.digest).map == a
 }
 
 fn digests_of(pair: Pair) -> Set<Digest> { Set.of(pair.map.chunks().map(chunk => chunk.digest)) }

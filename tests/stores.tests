@@ -1,5 +1,6 @@
 // A store in memory, and the maps that the tests of saving and loading share.
-import prolly { Config, Digest, ProllyMap, Store }
+import prolly { Config, Decoders, Digest, ProllyMap, Store }
+import ./model { Pair }
 
 pub data Outage {}
 
@@ -65,9 +66,31 @@ pub type Texts = ProllyMap<Text, Text>
 
 fn is_before(a: Text, b: Text) -> Bool { a < b }
 fn to_utf8(text: Text) -> List<u8> { copy text.bytes }
+fn text_of(bytes: [u8]) -> Text? { bytes.utf8() }
 
+pub const from_utf8 = Decoders<Text, Text> { decode_key: text_of, decode_value: text_of }
 pub const as_utf8 = Config<Text, Text> { is_before, encode_key: to_utf8, encode_value: to_utf8 }
 
 pub fn pairs_of_a() -> List<(Text, Text)> { List.filled_by(4096, n => ("n{n}", "0")) }
 pub fn map_a() -> Texts { Texts.of_pairs(as_utf8, pairs_of_a()) }
 pub fn map_b() -> Texts { Texts.of_pairs(as_utf8, pairs_of_a() + [("n7", "1")]) }
+
+// A map that was loaded, and the blocks that were read for it.
+pub data Loaded { map: Texts, reads: Set<Digest> }
+
+// It fails the test that reads a block twice.
+pub fn MemoryStore.load(self, digest: Digest, config: Config<Text, Text> = as_utf8) -> Loaded {
+  var reads = Set<Digest>()
+  map = prolly.load_with(config, from_utf8, digest, wanted => {
+    expect reads.add(wanted)
+    @blocks.get(wanted)
+  })
+
+  Loaded { map, reads }
+}
+
+// A pair's entries as text, with its hash and chunk size.
+pub fn texts_of(pair: Pair) -> Texts {
+  config = Config { ..as_utf8, hash: pair.map.config.hash, chunk_size: pair.map.config.chunk_size }
+  Texts.of_pairs(config, pair.map.scan().map(entry => ("{entry.key}", "{entry.value}")))
+}
