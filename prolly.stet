@@ -545,14 +545,17 @@ pub fn ProllyMap.save<K: Copy + Owned, V: Copy + Owned, S: Store>(self, edit sto
 }
 
 // Loads the version that has this digest. `read_block` returns none for a block that the store
-// lacks, and if it fails, so does the load. `decoders` have to undo the config's encoders.
+// lacks, and if it fails, so does the load. `decoders` have to undo the config's encoders. The
+// chunks that `at_hand` has aren't read, but shared with it.
 pub fn load_with<K: Copy + Owned, V: Copy + Owned, E>(
   take config: Config<K, V>,
   decoders: Decoders<K, V>,
   digest: Digest,
   read_block: fn(Digest) -> List<u8>? fails E,
-) -> ProllyMap<K, V> fails BadBlock | E {
-  root = loading.load(config, decoders, digest, read_block)
+  at_hand: ProllyMap<K, V>? = none,
+) -> ProllyMap<K, V> fails BadBlock | DifferentConfigs | E {
+  if at_hand is some(held) and held.config != config { fail DifferentConfigs {} }
+  root = loading.load(config, decoders, digest, read_block, at_hand?.root)
   ProllyMap { digest, size: root.entry_count, config, root }
 }
 

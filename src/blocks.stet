@@ -56,7 +56,7 @@ pub fn decode<K: Copy + Owned, V: Copy + Owned>(
 }
 
 fn digests_in(bytes: [u8]) -> List<Digest>? {
-  if bytes.size % 32 != 0 { return none }
+  if bytes.is_empty() or bytes.size % 32 != 0 { return none }
   bytes.chunks(32).map(part => arrays.filled_by<32, u8>(at => part[at]))
 }
 

@@ -24,9 +24,9 @@ pub fn save<K: Copy + Owned, V: Copy + Owned, S: Store>(
   if store.has(digest) { return }
 
   // The children go first. So wherever a save stops, a store that has a chunk has all beneath it.
-  if chunk.body is :branch(_, children) {
+  for child in chunk.children() {
     // allow(may-not-terminate): each call is a level lower, and no rank is above 64.
-    for child in children { save(child, config, edit store, edit written) }
+    save(child, config, edit store, edit written)
   }
 
   // Under a weak hash, one of those may have taken this chunk's digest.

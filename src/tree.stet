@@ -58,6 +58,10 @@ pub fn Chunk.empty() -> Chunk<K, V> { Chunk { level: 0, body: :leaf(Frozen.of(Li
 // The digest of a chunk that isn't in the middle of an edit.
 pub fn Chunk.hashed(self) -> Digest { @digest else panic("every edit ends with a rehash") }
 
+pub fn Chunk.children(self) -> [Chunk<K, V>] {
+  if @body is :branch(_, children) { children } else { [] }
+}
+
 // Returns where `key` is or would go among a leaf's items.
 fn item_index<K: Copy + Owned, V: Copy + Owned>(
   items: [Item<K, V>],

@@ -6,8 +6,13 @@ import ./model { Pair, Setup, SmallKey, Step }
 import ./stores { MemoryStore, Texts, as_utf8, children_in, from_utf8, map_a, store_of, texts_of }
 
 // Returns none if the load succeeds.
-fn fault_of(store: MemoryStore, digest: Digest, config: Config<Text, Text> = as_utf8) -> BadBlock? {
-  _ = store.load(digest, config) catch BadBlock(fault) { return fault }
+fn fault_of(
+  store: MemoryStore,
+  digest: Digest,
+  config: Config<Text, Text> = as_utf8,
+  at_hand: Texts? = none,
+) -> BadBlock? {
+  _ = store.load(digest, config, at_hand) catch BadBlock(fault) { return fault }
   none
 }
 
@@ -18,23 +23,29 @@ test "a leaf that's deleted, emptied, cut or replaced is named" {
   leaf = leaves[each(0, 100, leaves.size - 1)].digest
   block = store.blocks.swap_remove(leaf) else panic("it was saved")
   expect fault_of(store, a.digest) == :missing(leaf)
+  expect store.load(a.digest, at_hand: a).map == a
 
   for damaged in [block[..0], block[..block.size / 2], store_of(a).blocks[leaves[1].digest]] {
     store.blocks[leaf] = damaged
     expect fault_of(store, a.digest) == :invalid(leaf)
+    expect store.load(a.digest, at_hand: a).map == a
   }
 }
 
 test "any damage to any block is blamed on that block" {
   map = texts_of(Pair.of(Setup { salt: 0, chunk_size: 3 }.config(), [:fill(0, 12)]))
+  at_hand = each(none, some(Texts.of_pairs(map.config, [("egg", "1")])))
   var store = store_of(map)
   for digest, block in store_of(map).blocks {
+    // Both maps may end with an empty leaf, which then isn't read.
+    is_read = not (at_hand is some(held) and stores.digests_of(held).has(digest))
     for at in 0..block.size {
       var flipped = copy block
       flipped[at] ^= 1
       for damaged in [flipped, copy block[..at], block + block[at..], block + [0, 0]] {
         store.blocks[digest] = damaged
-        expect fault_of(store, map.digest, map.config) == :invalid(digest)
+        expect fault_of(store, map.digest, map.config, at_hand)
+          == if is_read { some(BadBlock.invalid(digest)) } else { none }
       }
     }
 
@@ -119,7 +130,7 @@ test "spare levels above a root are invalid, however many" {
   a = map_a()
   var store = store_of(a), top = a.digest
   for _ in 0..each(1, 100_000) { top = forge_branch(edit store, [top]) }
-  expect fault_of(store, top) == :invalid(top)
+  expect fault_of(store, top, at_hand: each(none, some(a))) == :invalid(top)
 }
 
 test "branches that each list a chunk twice are invalid" {
@@ -129,7 +140,7 @@ test "branches that each list a chunk twice are invalid" {
   empty = forge_leaf(edit store, [], as_utf8)
   var top = each(leaves[0], leaves[leaves.size - 1], empty)
   for _ in 0..40 { top = forge_branch(edit store, [top, top]) }
-  expect fault_of(store, top) is some(:invalid(_))
+  expect fault_of(store, top, at_hand: each(none, some(a))) is some(:invalid(_))
 }
 
 test "a branch is blamed for how it lists good chunks" {
@@ -142,6 +153,7 @@ test "a branch is blamed for how it lists good chunks" {
   for listed in lists {
     root = forge_branch(edit store, listed)
     expect fault_of(store, root) == :invalid(root)
+    expect fault_of(store, root, at_hand: a) == :invalid(root)
   }
 
   // Its last key calls for another chunk after it.
@@ -189,6 +201,7 @@ test "of all the ways to cut some keys, only the map's own loads" (
   var keys = numbers.map(number => "{number}")
   if is_sorted { keys.sort() }
   map = texts_of(Pair.of(setup.config(), numbers.map(number => Step.put(number, 0))))
+  at_hand = each(none, some(map))
   for height in 0..4 {
     for choice in 0..(height + 1).pow(keys.size) {
       ranked =
@@ -196,9 +209,9 @@ test "of all the ways to cut some keys, only the map's own loads" (
       var store = MemoryStore {}
       root = forge_tree(edit store, ranked, height, map.config)
       if root == map.digest {
-        expect store.load(root, map.config).map == map
+        expect store.load(root, map.config, at_hand).map == map
       } else {
-        expect fault_of(store, root, map.config) is some(:invalid(_))
+        expect fault_of(store, root, map.config, at_hand) is some(:invalid(_))
       }
     }
   }

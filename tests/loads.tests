@@ -1,7 +1,10 @@
 // A load gives back what was saved.
-import prolly
-import ./model { Pair, Setup, Step }
-import ./stores { MemoryStore, Outage, Texts, as_utf8, from_utf8, map_a, map_b, store_of, texts_of }
+import prolly { Config, DifferentConfigs }
+import ../src/tree
+import ./model { Pair, Setup, Step, subsets }
+import ./stores {
+  MemoryStore, Outage, Texts, as_utf8, digests_of, from_utf8, map_a, map_b, store_of, texts_of,
+}
 
 test "each version in a store loads" {
   versions = [Texts.new(as_utf8), map_a(), map_b()]
@@ -38,4 +41,81 @@ test "a load stops at the store's error" {
   }) fails Outage {}
 
   expect reads == failing
+}
+
+test "with a map at hand, one change reads one path" {
+  (a, b) = (map_a(), map_b())
+  var store = store_of(a)
+  store.add(b)
+  loaded = store.load(b.digest, at_hand: a)
+  expect loaded.map == b and loaded.reads.size == 4
+  expect store.load(a.digest, at_hand: a).reads.is_empty()
+}
+
+test "a second device catches up, merges and saves" {
+  (a, b) = (map_a(), map_b())
+  var store = store_of(b), c = copy a
+  c.remove("n2000")
+  loaded = store.load(b.digest, at_hand: c)
+  expect loaded.reads.size == 7
+
+  merged = prolly.merge(a, c, loaded.map, _ => panic("the edits don't conflict"))
+  expect merged.size == 4095 and merged.get("n7") == "1"
+  expect store.add(merged) == 4
+}
+
+test "a map at hand with another config fails the load before any read" {
+  a = map_a()
+  config = Config { ..as_utf8, chunk_size: 4 }
+  expect prolly.load_with(
+    config,
+    from_utf8,
+    a.digest,
+    _ => panic("nothing is read"),
+    a,
+  ) fails DifferentConfigs {}
+}
+
+fn expect_catches_up(at_hand: Texts, saved: Texts) {
+  loaded = store_of(saved).load(saved.digest, saved.config, at_hand)
+  expect loaded.map == saved
+  expect loaded.reads == digests_of(saved).difference(digests_of(at_hand))
+}
+
+test "a load reads just what the map at hand lacks" (setup: Setup, steps: Steps, more: Steps) {
+  pair = Pair.of(setup.config(), steps)
+  (one, other) = (texts_of(pair), texts_of(pair.after(more)))
+  expect_catches_up(one, other)
+  expect_catches_up(other, one)
+}
+
+// Among these, one tree is often taller than the other, or has the other's root inside it.
+test "any small map catches up with any other" {
+  maps = subsets(Setup { salt: u8(each(0..6)), chunk_size: 2 }.config(), 5).map(texts_of)
+  for at_hand in maps {
+    for saved in maps { expect_catches_up(at_hand, saved) }
+  }
+}
+
+// A's tree has 4 levels, and about 16 children to a branch.
+fn expect_cheap(edit store: MemoryStore, at_hand: Texts, edited: Texts) {
+  tested claim 0 < tree.Chunk.children.calls.size <= 8 * 4
+  tested claim 0 < tree.hash_digests.calls.size <= 2 * 4
+  tested claim 0 < tree.PartialBranch.add.calls.size <= 2 * 4 * 16
+
+  store.add(edited)
+  expect store.questions <= 2 * 4 * 16
+  expect store.load(edited.digest, at_hand: at_hand).map.size == edited.size
+}
+
+test "saving and loading one change only works on a few paths" {
+  a = map_a()
+  var store = store_of(a)
+  for n in 0..4096 by 83 {
+    var grown = copy a, shrunk = copy a
+    grown.put("n{n}x", "0")
+    shrunk.remove("n{n}")
+    expect_cheap(edit store, a, grown)
+    expect_cheap(edit store, a, shrunk)
+  }
 }

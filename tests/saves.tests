@@ -2,7 +2,9 @@
 import codec
 import prolly { Config, Digest }
 import ./model { Pair, Setup, Step }
-import ./stores { MemoryStore, Outage, Texts, as_utf8, map_a, map_b, pairs_of_a, store_of }
+import ./stores {
+  MemoryStore, Outage, Texts, as_utf8, digests_of, map_a, map_b, pairs_of_a, store_of,
+}
 
 test "each chunk is written once, and a twin adds nothing" {
   a = map_a()
@@ -47,8 +49,6 @@ test "a save fails with the store's error, and the next one writes the rest" {
   expect store.load(a.digest).map == a
 }
 
-fn digests_of(pair: Pair) -> Set<Digest> { Set.of(pair.map.chunks().map(chunk => chunk.digest)) }
-
 type Call = Int where 1 <= it <= 40
 data Save { steps: List<Step>, failing_question: Call?, failing_write: Call? }
 
@@ -59,7 +59,7 @@ test "saves add just what's lacking, and leave no gap wherever they stop" (
   var store = MemoryStore {}, pair = Pair.of(setup.config(), [:fill(0, 30)])
   for save in saves {
     pair = pair.after(save.steps)
-    wanted = Set.of(store.blocks.keys()).union(digests_of(pair))
+    wanted = Set.of(store.blocks.keys()).union(digests_of(pair.map))
     store.failing_question = save.failing_question
     store.failing_write = save.failing_write
     _ = store.add(pair.map) catch Outage(_) {

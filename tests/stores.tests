@@ -79,12 +79,17 @@ pub fn map_b() -> Texts { Texts.of_pairs(as_utf8, pairs_of_a() + [("n7", "1")]) 
 pub data Loaded { map: Texts, reads: Set<Digest> }
 
 // It fails the test that reads a block twice.
-pub fn MemoryStore.load(self, digest: Digest, config: Config<Text, Text> = as_utf8) -> Loaded {
+pub fn MemoryStore.load(
+  self,
+  digest: Digest,
+  config: Config<Text, Text> = as_utf8,
+  at_hand: Texts? = none,
+) -> Loaded {
   var reads = Set<Digest>()
   map = prolly.load_with(config, from_utf8, digest, wanted => {
     expect reads.add(wanted)
     @blocks.get(wanted)
-  })
+  }, at_hand)
 
   Loaded { map, reads }
 }
@@ -93,4 +98,8 @@ pub fn MemoryStore.load(self, digest: Digest, config: Config<Text, Text> = as_ut
 pub fn texts_of(pair: Pair) -> Texts {
   config = Config { ..as_utf8, hash: pair.map.config.hash, chunk_size: pair.map.config.chunk_size }
   Texts.of_pairs(config, pair.map.scan().map(entry => ("{entry.key}", "{entry.value}")))
+}
+
+pub fn digests_of<K: Copy + Owned, V: Copy + Owned>(map: ProllyMap<K, V>) -> Set<Digest> {
+  Set.of(map.chunks().map(chunk => chunk.digest))
 }
