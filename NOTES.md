@@ -2,6 +2,10 @@
 
 ## Open questions
 - The ticket has a load read only what the map at hand lacks, in logarithmic time. Both hold for every version that was really saved, even if its blocks are damaged. But a forged tree may list a chunk where it can't belong, such as on another level, and finding it at hand would take a search of the whole map. Is it all right that such a load asks the store for that chunk, and then fails?
+- The ticket has the standard config load every type that it takes, and keeps the digests. These cases can't have both. Is it all right to leave them?
+  - Stet itself can't read back a `Literal`, or a `json.Tree` that's over 100 levels deep. Both can be saved. A load of the first stops the build, and one of the second fails as invalid.
+  - If a type has a Map or a Set, its bytes don't say which lists of numbers Stet had packed, so a load goes by the type. A list of numbers that a `bytes.Unknown` keeps may therefore come back as a tuple. That's the same entry, and a build that knows the field loads it from a store as a list, but can't read it from `bytes.encode` of the loaded value.
+  - For the same reason, such a value fails as invalid if its parts that have a handwritten `put_to` write both lists and tuples of numbers. It loads once those parts have a `StandIn` for the same bytes.
 
 ## Rules that must always hold
 1. Two maps with the same entries and settings have the same chunks and root digest, however they were edited.

@@ -4,6 +4,7 @@ pub module
 
 part src/map_lemmas
 
+import bytes { Anywhere, Bytes }
 import ./src/blocks
 import ./src/config as configs
 import ./src/diffs
@@ -544,9 +545,19 @@ pub fn ProllyMap.save<K: Copy + Owned, V: Copy + Owned, S: Store>(self, edit sto
   saving.save(@root, @config, edit store, edit written)
 }
 
-// Loads the version that has this digest. `read_block` returns none for a block that the store
-// lacks, and if it fails, so does the load. `decoders` have to undo the config's encoders. The
-// chunks that `at_hand` has aren't read, but shared with it.
+// Loads the version that has this digest, for a config that has the standard encoders. `read_block`
+// returns none for a block that the store lacks, and if it fails, so does the load. The chunks that
+// `at_hand` has aren't read, but shared with it.
+pub fn load<K: Copy + Owned + Bytes<Anywhere>, V: Copy + Owned + Bytes<Anywhere>, E>(
+  take config: Config<K, V>,
+  digest: Digest,
+  read_block: fn(Digest) -> List<u8>? fails E,
+  at_hand: ProllyMap<K, V>? = none,
+) -> ProllyMap<K, V> fails BadBlock | DifferentConfigs | E {
+  load_with(config, Decoders.standard(), digest, read_block, at_hand)
+}
+
+// The same as `load`, for a config whose encoders are undone by `decoders`.
 pub fn load_with<K: Copy + Owned, V: Copy + Owned, E>(
   take config: Config<K, V>,
   decoders: Decoders<K, V>,

@@ -2,8 +2,10 @@
 // that its digest doesn't cover, such as a level or a cut, so any damage shows in that very block.
 
 import arrays
+import bytes { Anywhere, Bytes }
 import cursor
 import ./config { Config, Digest, Kind }
+import ./encoding
 import ./tree { Chunk, Entry }
 
 pub fn encode<K: Copy + Owned, V: Copy + Owned>(
@@ -32,6 +34,11 @@ pub fn encode<K: Copy + Owned, V: Copy + Owned>(
 // at all, so they mustn't panic.
 pub data Decoders<K, V> { decode_key: fn([u8]) -> K?, decode_value: fn([u8]) -> V? }
 
+// Undoes the encoders of `Config.standard()`.
+pub fn Decoders.standard<K: Bytes<Anywhere> + Owned, V: Bytes<Anywhere> + Owned>() -> Decoders<K, V> {
+  Decoders { decode_key: encoding.decode, decode_value: encoding.decode }
+}
+
 // A branch's block only names its children, so it isn't a chunk until they're loaded too.
 pub type Decoded<K: Copy + Owned, V: Copy + Owned> = leaf(Chunk<K, V>) | branch(List<Digest>)
 
@@ -55,16 +62,16 @@ pub fn decode<K: Copy + Owned, V: Copy + Owned>(
   if leaf.digest == digest and encode(leaf, config) == block { :leaf(leaf) } else { none }
 }
 
-fn digests_in(bytes: [u8]) -> List<Digest>? {
-  if bytes.is_empty() or bytes.size % 32 != 0 { return none }
-  bytes.chunks(32).map(part => arrays.filled_by<32, u8>(at => part[at]))
+fn digests_in(body: [u8]) -> List<Digest>? {
+  if body.is_empty() or body.size % 32 != 0 { return none }
+  body.chunks(32).map(part => arrays.filled_by<32, u8>(at => part[at]))
 }
 
 fn entries_in<K: Copy + Owned, V: Copy + Owned>(
-  bytes: [u8],
+  body: [u8],
   decoders: Decoders<K, V>,
 ) -> List<Entry<K, V>>? {
-  var input = cursor.new(bytes), entries = List<Entry<K, V>>()
+  var input = cursor.new(body), entries = List<Entry<K, V>>()
   while not input.is_at_end() {
     key = input.length_prefixed() catch _ { return none }
     value = input.length_prefixed() catch _ { return none }

@@ -1,6 +1,8 @@
 // The standard config's encoding. It's Stet's binary format, except that the format writes a Map or
 // a Set in the order that it was filled, and a digest mustn't depend on that.
 
+part decoding
+
 import bytes { Anywhere, Bytes, Tree }
 import format { Declared, Laid, Layout, Written }
 import type_parts { Refused }

@@ -1,4 +1,7 @@
+import format
 import json { Json }
+import sorted { SortedMap }
+import time
 
 // With so few items, generated collections are often equal.
 type Few = red | green | blue
@@ -235,6 +238,7 @@ test "whatever a reader passes on is encoded, and hides no change" {
 
     expect encode(one) != encode(smaller)
     expect encode(one) != encode((one.0, OpenVariant.none_yet, one.2))
+    expect decode<Carrier>(encode(one)) is some(back) and encode(back) == encode(one)
     if Tree.read(bytes.encode(one)) is not none { expect encode(one) == encode(refilled) }
   }
 }
@@ -299,4 +303,119 @@ test "only a type that's sure to have no float skips the test for a NaN" {
   expect may_hold_nan<F64> and may_hold_nan<(Int, List<F64>)> and may_hold_nan<List<Point>>
   expect may_hold_nan<List<Cached>> and may_hold_nan<List<Bag>>
   expect not (may_hold_nan<Text> or may_hold_nan<(Int, List<Text>)> or may_hold_nan<Named>)
+}
+
+// Tries a value by itself, and beside a Set and inside a Map, where it's written another way.
+fn expect_decodes<T: Bytes<Anywhere> + Owned + Copy>(value: T) {
+  plain = bytes.encode(value)
+  expect decode<T>(encode(value)) is some(alone) and bytes.encode(alone) == plain
+  expect decode<(T, Set<Int>)>(encode((value, Set.of([2, 1])))) is some((beside, _))
+    and bytes.encode(beside) == plain
+  expect decode<Map<Int, T>>(encode(Map.of_pairs([(0, value)]))) is some(map)
+    and bytes.encode(map[0]) == plain
+}
+
+test "a Set or a Map is decoded wherever it is" (
+  members: List<Few>,
+  steps: List<Few>,
+  small: Small,
+) {
+  expect decode<Sample>(encode(sample(members, steps))) == sample(members, steps)
+  expect decode<Small>(encode(small)) == small
+}
+
+type Weight = distinct F32
+type Price = Decimal(2)
+
+data Numbers is Bytes {
+  singles: (Int, u64, i128, F32, F64, Bool, Char, Price, Duration, Text),
+  integers: (List<Int>, List<u64>, List<u8>, List<i8>, List<u16>, List<i128>, [Int; 2]),
+  floats: (List<F32>, List<F64>, List<Weight>, [F64; 2], List<List<F64>>),
+  others: (List<Bool>, List<Char>, List<Price>, List<Duration>, Deque<Int>),
+  unpacked: (List<Box<Int>>, List<F64?>, List<Point>),
+  doubly: List<Int>??,
+  case: InCase<List<Int>>,
+}
+
+test "each kind of number and list is decoded" (numbers: Numbers) { expect_decodes(numbers) }
+
+test "the ends of each kind of list are decoded" {
+  expect_decodes((List<Int>(), List<F32>(), List<F64>(), List<Text>(), List<Point>()))
+  expect_decodes(([u64.max_value(), 0], [Int.min_value(), Int.max_value()], [-0.0, 0.0 / 0.0]))
+  expect_decodes(List.filled(each(23, 24, 255, 256, 65_536), (1000, [1000])))
+}
+
+data Versioned { sizes: List<Int> }
+
+Versioned is Bytes {
+  is_saved = true
+  version = 2
+  fn upgrade(take earlier: Skipping) -> Versioned { Versioned { sizes: [earlier.kept] } }
+}
+
+table Coin | cents: Int {
+  dime     | 10
+  eagle    | 1000
+}
+
+Coin is Bytes {
+  fn written_as(self) -> Int { @cents }
+}
+
+test "types that have their own ways to be written are decoded" {
+  sizes: List<Int> = [1000, -1]
+  expect_decodes(Versioned { sizes })
+  expect_decodes([Coin.eagle, :dime])
+  expect_decodes([Cached { name: "tea" }])
+  expect_decodes(json.AsText(sizes))
+  expect_decodes(json.decode<json.Tree>(`{"b":[1,2.5],"a":null}`))
+  expect_decodes(time.Date.read("2027-01-06"))
+  expect_decodes(InField { part: format.Flat(InField { part: (sizes, Set.of([1])) }) })
+
+  var ordered = SortedMap<Int, List<Int>>()
+  for key in [-1000, -1, 0, 256, 511, 512] { _ = ordered.put(key, sizes) }
+  expect_decodes(ordered)
+}
+
+// Its layout doesn't say what it's written as.
+type ByHand<T> { inner: T }
+
+ByHand<T: Bytes<Anywhere> + Owned> is Bytes<Anywhere> {
+  fn put_to(self, edit out: bytes.Out, depth: format.Levels) { @inner.put_to(edit out, depth) }
+
+  fn get_from<I: format.Reader of bytes.In>(edit input: I, depth: format.Levels) -> ByHand<T>? {
+    ByHand { inner: try T.get_from(edit input, depth) }
+  }
+}
+
+test "a type whose line is written by hand is decoded" {
+  expect_decodes(ByHand<Text> { inner: "tea" })
+  expect_decodes(ByHand { inner: (1000, 2000) })
+  expect_decodes(ByHand { inner: InField { part: ([1000, 2000], List<Text>()) } })
+  expect_decodes(ByHand { inner: ([1.5], List<F64>()) })
+}
+
+// A load encodes what it has decoded, so neither may panic.
+fn expect_no_panic<T: Bytes<Anywhere> + Owned>(value: T) {
+  encoded = encode(value)
+  for at in 0..encoded.size {
+    expect decode<T>(encoded[..at]) is none
+    for byte in concat([[0, 1, 2, 3, 31, 96, 224, 255], "-iufdblrc"]) {
+      var damaged = copy encoded
+      damaged[at] = byte
+      if decode<T>(damaged) is some(other) { _ = encode(other) }
+    }
+  }
+}
+
+test "damaged bytes cause no panic" {
+  expect_no_panic(sample([:red], [:blue]))
+  expect_no_panic(carrying([1, 2], "new", 2, bytes.encode((1, [1000, 2]))) else panic("it's kept"))
+}
+
+test "bytes that claim a great depth or length are refused" {
+  nested = List.filled(100_000, bytes.encode(("l", 1))).join([])
+  expect decode<Carrier>(nested + bytes.encode(("i", 0))) is none
+  expect decode<Carrier>(bytes.encode(("l", Int.max_value()))) is none
+  expect decode<Carrier>(bytes.encode(("c", 0, Int.max_value()))) is none
 }

@@ -1,7 +1,8 @@
 // A load gives back what was saved.
-import prolly { Config, DifferentConfigs }
+import bytes { Bytes }
+import prolly { Config, DifferentConfigs, ProllyMap }
 import ../src/tree
-import ./model { Pair, Setup, Step, subsets }
+import ./model { Ordering, Pair, Setup, Step, subsets }
 import ./stores {
   MemoryStore, Outage, Texts, as_utf8, digests_of, from_utf8, map_a, map_b, store_of, texts_of,
 }
@@ -118,4 +119,48 @@ test "saving and loading one change only works on a few paths" {
     expect_cheap(edit store, a, grown)
     expect_cheap(edit store, a, shrunk)
   }
+}
+
+test "the standard encoders need no decoders, under any ordering" (
+  setup: Setup,
+  steps: Steps,
+  more: Steps,
+) {
+  older = Pair.of(setup.config(), steps, each(Ordering.all))
+  newer = older.after(more)
+  store = store_of(newer.map)
+  for at_hand in [none, some(older.map)] {
+    map = prolly.load(
+      newer.map.config,
+      newer.map.digest,
+      digest => store.blocks.get(digest),
+      at_hand,
+    )
+    expect map == newer.map and map.chunks() == model.chunks_of(newer.model, map.config)
+  }
+}
+
+data Note is Bytes { title: Text, tags: Set<Text>, counts: Map<Text, Int> }
+
+fn notes_with(tags: [Text]) -> ProllyMap<F64, Note> {
+  ProllyMap.of_pairs(
+    Config.standard(),
+    [-0.0, 1.5, 0.0 / 0.0].map(key => {
+      (
+        key,
+        Note { title: "{key}", tags: Set.of(tags), counts: Map.of(tags, tag => (tag, tag.size)) },
+      )
+    }),
+  )
+}
+
+test "the standard config loads odd floats, Sets and Maps" {
+  tags: List<Text> = ["work", "home", "someday"]
+  saved = notes_with(tags)
+  var store = store_of(saved)
+  map = prolly.load(saved.config, saved.digest, digest => store.blocks.get(digest))
+  expect map.digest == saved.digest
+  expect map.scan().map(entry => entry.value) == saved.scan().map(entry => entry.value)
+  expect map.scan().first()?.key.bits() == (-0.0).bits()
+  expect store.add(notes_with(tags.reversed())) == 0
 }
