@@ -1,6 +1,6 @@
 // Works on file manifests of ten thousand and a million entries, and checks the answers and how the
 // time grows. Work that visited every chunk would take a hundred times as long on the larger one.
-import prolly { Config, KeyRange, ProllyMap }
+import prolly { Config, Digest, KeyRange, ProllyMap, Store }
 
 type Manifest = ProllyMap<Text, Int>
 data Timing { job: Text, best: Duration }
@@ -42,6 +42,22 @@ fn around(name: Str) -> KeyRange<Text> {
   KeyRange { low: :including(name), high: :including(name) }
 }
 
+type Blocks = Map<Digest, List<u8>>
+
+// Keeps new blocks apart from the old ones, so that the same save can be timed again.
+data Overlay { earlier: read Blocks, added: Blocks = Map() }
+
+Overlay is Store {
+  fn has(edit self, digest: Digest) -> Bool { @earlier.has(digest) or @added.has(digest) }
+  fn write(edit self, digest: Digest, take block: List<u8>) { @added[digest] = block }
+}
+
+fn new_blocks(manifest: Manifest, earlier: Blocks) -> Blocks {
+  var store = Overlay { earlier }
+  manifest.save(edit store)
+  store.added
+}
+
 fn measure(size: Size) -> List<Timing> {
   files = List.filled_by(size, n => (path(n), n))
   start = Clock.monotonic()
@@ -64,6 +80,17 @@ fn measure(size: Size) -> List<Timing> {
   grown.put("README", 0)
   empty = Manifest.new(base.config)
   grown_twins = names.map(name => with_file(twin, "{name}pp"))
+
+  saving = Clock.monotonic()
+  saved = new_blocks(base, Blocks())
+  loading = Clock.monotonic()
+  loaded = prolly.load(base.config, base.digest, digest => saved.get(digest))
+  Console.print(
+    "saved them in {loading - saving}, and loaded them in {Clock.monotonic() - loading}"
+  )
+  check(loaded == base, "load")
+  check(prolly.load(base.config, base.digest, digest => saved.get(digest), thinned) == base, "load")
+  updates = grown_twins.map(manifest => new_blocks(manifest, saved))
 
   [
     timed("get", at => check(base.has(names[at]), "get")),
@@ -95,6 +122,15 @@ fn measure(size: Size) -> List<Timing> {
       older = if at % 2 == 0 { empty } else { thinned }
       merged = prolly.merge(older, grown, grown_twins[at], _ => panic("the edits don't conflict"))
       check(merged.size == size + 2, "shared merge")
+    }),
+    timed(
+      "save",
+      at => check(new_blocks(grown_twins[at], saved).has(grown_twins[at].digest), "save"),
+    ),
+    timed("catch up", at => {
+      newer =
+        prolly.load(base.config, grown_twins[at].digest, digest => updates[at].get(digest), base)
+      check(newer.size == size + 1, "catch up")
     }),
   ]
 }
