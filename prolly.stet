@@ -48,7 +48,10 @@ pub spec fn ProllyMap.is_valid(self) -> Bool {
 }
 
 // What holds between the edits of a batch, while the digests and the size are out of date.
-spec fn ProllyMap.is_sound(self) -> Bool { @root.is_sound(@config) }
+spec fn ProllyMap.is_sound(self) -> Bool {
+  opaque
+  @root.is_sound(@config)
+}
 
 pub spec fn ProllyMap.entries(self) -> [Entry<K, V>] { @root.items().map(item => item.entry()) }
 
@@ -458,7 +461,7 @@ pub fn merge<K: Copy + Owned, V: Copy + Owned, E>(
   (near, far) = if plan.diffs_the_sides { (kept, base) } else { (base, kept) }
   proof if sides.are_valid() { replay_can_start(sides, plan, near, replayed) }
   prove if sides.are_valid() { far.root.is_sound(base.config) }
-  prove if sides.are_valid() { kept.is_sound() }
+  proof if sides.are_valid() { kept_side_is_sound(sides, plan, kept) }
   prove if sides.are_valid() { near.root.is_sound(base.config) }
   prove if sides.are_valid() { replayed.root.is_sound(base.config) }
   var merged = copy kept

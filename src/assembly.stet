@@ -5,6 +5,8 @@ part of tree
 
 // The item whose rank ends this chunk. Only the last chunk of a level has none.
 fn Chunk.ending(self) -> read Item<K, V>? {
+  claim identical(result, @last_ranked())
+
   match @body {
     :leaf(items) => {
       last = try items.last()
@@ -16,6 +18,19 @@ fn Chunk.ending(self) -> read Item<K, V>? {
 
 // Whether this chunk's first key, if it has one, is after `cut`.
 fn Chunk.can_follow(self, cut: K, config: Config<K, V>) -> Bool {
+  claim if result and @is_subtree(config) { @starts_after(cut, config) }
+
+  proof if @is_subtree(config) {
+    children_are_subtrees(self, config)
+
+    // The first cut is a key of the first child.
+    if @body is :branch([first, ..], children) {
+      prove @is_right_at(first, config)
+      prove children[0].item_at(first, config) is not none
+      nothing_is_past_a_bound(children[0], cut, first, config)
+    }
+  }
+
   match @body {
     :leaf(items) => items.is_empty() or config.is_before(cut, items[0].entry().key)
     :branch(_, children) => children[0].can_follow(cut, config)
@@ -23,12 +38,27 @@ fn Chunk.can_follow(self, cut: K, config: Config<K, V>) -> Bool {
 }
 
 // A root is the last chunk of its level, and has no level to spare.
-pub fn Chunk.can_be_root(self) -> Bool { @ending() is none and @body is not :branch([], _) }
+pub fn Chunk.can_be_root(self) -> Bool {
+  claim result == @is_root()
+
+  @ending() is none and @body is not :branch([], _)
+}
 
 pub fn Chunk.leaf_of(take entries: List<Entry<K, V>>, config: Config<K, V>) -> Chunk<K, V>? {
+  claim if result is some(leaf) and is_order(config) { leaf.is_subtree(config) }
+
+  // This holds under any ordering at all.
+  claim if result is some(leaf) {
+    every item in leaf.items() { not config.is_before(item.entry().key, item.entry().key) }
+  }
+
   var items = List<Item<K, V>>()
   items.reserve(entries.size)
   for entry in take entries {
+    invariant every item in items { not config.is_before(item.entry().key, item.entry().key) }
+    invariant are_fresh(items, config) and every i in 0..items.size - 1 { items[i].rank == 0 }
+    invariant if is_order(config) { items_ascend(items, config) }
+
     if config.is_before(entry.key, entry.key) { return none }
     if items.last() is some(previous) {
       if previous.rank > 0 or not config.is_before(previous.entry().key, entry.key) { return none }
@@ -38,7 +68,13 @@ pub fn Chunk.leaf_of(take entries: List<Entry<K, V>>, config: Config<K, V>) -> C
   }
 
   var leaf = Chunk<K, V> { level: 0, body: :leaf(Frozen.of(items)) }
+  prove if is_order(config) {
+    leaf.is_ordered(config) and every key: K { leaf.is_right_at(key, config) }
+  }
+
+  spec unhashed = leaf
   _ = leaf.rehash(config)
+  proof if is_order(config) { rehash_makes_subtree(leaf, unhashed, config) }
   leaf
 }
 
@@ -54,12 +90,29 @@ pub fn PartialBranch.new(take first: Chunk<K, V>) -> PartialBranch<K, V> {
 
 // Returns false if this child can't come next.
 pub fn PartialBranch.add(edit self, take child: Chunk<K, V>, config: Config<K, V>) -> Bool {
+  spec can_add = (old self).is_valid(config) and (old child).is_subtree(config)
+
+  claim if can_add { @is_valid(config) }
+
   previous = @children[@children.size - 1]
   ending = previous.ending() else return false
 
   // A higher rank would end this branch too.
   if child.level != previous.level or ending.rank != child.level + 1 { return false }
   if not child.can_follow(ending.entry().key, config) { return false }
+  proof if can_add {
+    ending_is_last(previous, config)
+    prove previous.is_cut_at(ending.entry().key, config)
+    prove previous.is_right_at(ending.entry().key, config)
+    prove previous.ends_by(ending.entry().key, config)
+    if @cuts.last() is some(last) {
+      nothing_is_past_a_bound(previous, last, ending.entry().key, config)
+      prove config.is_before(last, ending.entry().key)
+    }
+
+    prove every cut in @cuts { config.is_before(cut, ending.entry().key) }
+  }
+
   @cuts.push(ending.entry().key)
   @children.push(child)
   true
@@ -67,9 +120,16 @@ pub fn PartialBranch.add(edit self, take child: Chunk<K, V>, config: Config<K, V
 
 // Returns none if the branch can't end here.
 pub fn PartialBranch.finish(take self, config: Config<K, V>) -> Chunk<K, V>? {
+  spec partial = old self
+
+  claim if result is some(branch) and partial.is_valid(config) { branch.is_subtree(config) }
+
   level = @children[0].level + 1
   var branch = Chunk<K, V> { level, body: :branch(Frozen.of(@cuts), Frozen.of(@children)) }
   if branch.ending() is some(ending) and ending.rank <= level { return none }
+  proof if partial.is_valid(config) { branch_is_right(branch, partial, config) }
+  spec unhashed = branch
   _ = branch.rehash(config)
+  proof if partial.is_valid(config) { rehash_makes_subtree(branch, unhashed, config) }
   branch
 }

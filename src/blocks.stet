@@ -49,6 +49,8 @@ pub fn decode<K: Copy + Owned, V: Copy + Owned>(
   config: Config<K, V>,
   decoders: Decoders<K, V>,
 ) -> Decoded<K, V>? {
+  claim if result is some(:leaf(leaf)) and tree.is_order(config) { leaf.is_subtree(config) }
+
   tag = try block.first()
   if tag == Kind.branch.tag {
     if config.hash(block) != digest { return none }

@@ -77,6 +77,15 @@ spec fn Sides.near(self, plan: merges.Plan) -> ProllyMap<K, V> {
   if plan.diffs_the_sides { @kept(plan) } else { @base }
 }
 
+proof fn kept_side_is_sound<K: Copy + Owned, V: Copy + Owned>(
+  sides: Sides<K, V>,
+  plan: merges.Plan,
+  kept: ProllyMap<K, V>,
+) {
+  require sides.are_valid(), identical(kept, sides.kept(plan))
+  claim kept.is_sound()
+}
+
 // Whatever the plan, its maps meet the conditions of a diff.
 proof fn replay_can_start<K: Copy + Owned, V: Copy + Owned>(
   sides: Sides<K, V>,

@@ -6,7 +6,7 @@
 // An edit only clears the digests on its path, and `rehash` fills them in. So a batch of edits
 // hashes each chunk once.
 
-part assembly, contents, invariants, uniqueness
+part assembly, assembly_terms, contents, invariants, uniqueness
 
 import ./config { Config, Digest, Kind }
 
