@@ -72,6 +72,26 @@ test "saves add just what's lacking, and leave no gap wherever they stop" (
   }
 }
 
+test "deleting as README.md says keeps the other versions, and never leaves a gap" {
+  (a, b) = (map_a(), map_b())
+  unfinished = Texts.of_pairs(as_utf8, pairs_of_a() + [("n705", "2")])
+  var store = store_of(a)
+  store.add(b)
+  store.failing_write = 3
+  expect store.add(unfinished) fails Outage {}
+  store.failing_write = none
+
+  kept = digests_of(store.load(b.digest).map)
+  while store.blocks.size > kept.size {
+    listed = Set.of(store.blocks.values().flat_map(block => stores.children_in(block)))
+    store.blocks.retain((digest, _) => kept.has(digest) or listed.has(digest))
+    expect store.has_no_gap() and store.load(b.digest).map == b
+  }
+
+  store.add(unfinished)
+  expect store.load(unfinished.digest).map == unfinished
+}
+
 // Keys get their usual ranks, but all chunks have one digest.
 fn colliding(message: [u8]) -> Digest {
   if message[0] < 2 { as_utf8.hash(message) } else { [0; 32] }

@@ -1,0 +1,45 @@
+#!/bin/sh
+# Runs programs that save and load as a user's would: the one in README.md, and one with a real folder.
+set -e
+folder=tmp/stores
+rm -rf $folder
+mkdir -p $folder
+
+# The example says what it prints in the comments beside each print.
+sed -n '/^## Saving and loading/,/^```$/p' README.md | sed '1,/^```stet/d; $d; s|local/prolly|prolly|' > $folder/example.stet
+sed -n 's|.*Console.print.*  // ||p' $folder/example.stet > $folder/expected
+stet run $folder/example.stet | diff $folder/expected -
+
+cat > $folder/on_disk.stet <<'END'
+import codec
+import io
+import prolly { Config, Digest, ProllyMap, Store }
+
+type Folder { path: Path }
+
+fn Folder.block(self, digest: Digest) -> List<u8>? {
+  io.read("{@path}/{codec.hex(digest)}") catch e {
+    if e.reason is :missing { return none }
+    fail e
+  }
+}
+
+Folder is Store {
+  fn has(edit self, digest: Digest) -> Bool fails io.Error { @block(digest) is not none }
+
+  fn write(edit self, digest: Digest, take block: List<u8>) fails io.Error {
+    io.save("{@path}/{codec.hex(digest)}", block)
+  }
+}
+
+fn main() {
+  var folder = Folder { path: "tmp/stores" }
+  pairs = List.filled_by(100, n => (Int(n), Set.of([Int(n), 1000])))
+  map = ProllyMap<Int, Set<Int>>.of_pairs(Config.standard(), pairs)
+  if Env.args().size > 0 { return map.save(edit folder) }
+  Console.print("{prolly.load(map.config, map.digest, digest => folder.block(digest)) == map}")
+}
+END
+
+stet run $folder/on_disk.stet -- save
+[ "$(stet run $folder/on_disk.stet)" = true ]
