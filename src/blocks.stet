@@ -1,7 +1,6 @@
 // The bytes that a store keeps for a chunk. README.md gives their layout. A block holds nothing
 // that its digest doesn't cover, such as a level or a cut, so any damage shows in that very block.
 
-import arrays
 import bytes { Anywhere, Bytes }
 import cursor
 import ./config { Config, Digest, Kind }
@@ -66,7 +65,11 @@ pub fn decode<K: Copy + Owned, V: Copy + Owned>(
 
 fn digests_in(body: [u8]) -> List<Digest>? {
   if body.is_empty() or body.size % 32 != 0 { return none }
-  body.chunks(32).map(part => arrays.filled_by<32, u8>(at => part[at]))
+  body.chunks(32).map(part => {
+    var digest: Digest = [0; 32]
+    for at, byte in part { digest[at] = byte }
+    digest
+  })
 }
 
 fn entries_in<K: Copy + Owned, V: Copy + Owned>(
