@@ -548,6 +548,19 @@ pub fn ProllyMap.save<K: Copy + Owned, V: Copy + Owned, S: Store>(self, edit sto
   saving.save(@root, @config, edit store, edit written)
 }
 
+// The ordering is a proper one, and any map at hand is valid and has this config.
+pub spec fn can_load<K: Copy + Owned, V: Copy + Owned>(
+  config: Config<K, V>,
+  at_hand: ProllyMap<K, V>?,
+) -> Bool {
+  tree.is_order(config)
+    and if at_hand is some(held) {
+      held.is_valid() and identical(held.config, config)
+    } else {
+      true
+    }
+}
+
 // Loads the version that has this digest, for a config that has the standard encoders. `read_block`
 // returns none for a block that the store lacks, and if it fails, so does the load. The chunks that
 // `at_hand` has aren't read, but shared with it.
@@ -557,6 +570,12 @@ pub fn load<K: Copy + Owned + Bytes<Anywhere>, V: Copy + Owned + Bytes<Anywhere>
   read_block: fn(Digest) -> List<u8>? fails E,
   at_hand: ProllyMap<K, V>? = none,
 ) -> ProllyMap<K, V> fails BadBlock | DifferentConfigs | E {
+  claim if succeeds {
+    result.digest == digest and identical(result.config, old config)
+  }
+
+  claim if succeeds and can_load(old config, at_hand) { result.is_valid() }
+
   load_with(config, Decoders.standard(), digest, read_block, at_hand)
 }
 
@@ -568,7 +587,18 @@ pub fn load_with<K: Copy + Owned, V: Copy + Owned, E>(
   read_block: fn(Digest) -> List<u8>? fails E,
   at_hand: ProllyMap<K, V>? = none,
 ) -> ProllyMap<K, V> fails BadBlock | DifferentConfigs | E {
+  // So all that's proved of a map holds for a loaded one, whatever the blocks and the decoders.
+  claim if succeeds {
+    result.digest == digest and identical(result.config, old config)
+  }
+
+  claim if succeeds and can_load(old config, at_hand) { result.is_valid() }
+
   if at_hand is some(held) and held.config != config { fail DifferentConfigs {} }
+  proof if can_load(config, at_hand) and at_hand is some(held) {
+    tree.root_is_subtree(held.root, config)
+  }
+
   root = loading.load(config, decoders, digest, read_block, at_hand?.root)
   ProllyMap { digest, size: root.entry_count, config, root }
 }

@@ -1,7 +1,8 @@
 // Generic code is proved for the types that it's given. This file gives it Int keys and values,
 // with any config, and has the claims that take several calls. Nothing imports it.
 import ./prolly {
-  Change, Config, Conflict, Digest, Direction, Entry, KeyRange, Mismatch, ProllyMap, Sides,
+  Change, Config, Conflict, Decoders, Digest, Direction, Entry, KeyRange, Mismatch, ProllyMap,
+  Sides,
 }
 
 pub fn use_each_method(config: Config<Int, Int>, key: Int, changes: [Change<Int, Int>]) -> Bool {
@@ -101,6 +102,39 @@ pub fn merged_like<E>(
   }
 
   merged
+}
+
+// The harm in a forged store: it passes off a map that has another's entries, but not its digest.
+pub fn loaded_like<E>(
+  config: Config<Int, Int>,
+  decoders: Decoders<Int, Int>,
+  digest: Digest,
+  read_block: fn(Digest) -> List<u8>? fails E,
+  at_hand: ProllyMap<Int, Int>?,
+) -> ProllyMap<Int, Int> {
+  claim if succeeds and prolly.can_load(config, at_hand) {
+    every other: ProllyMap<Int, Int> {
+      if other.is_valid()
+          and identical(other.config, config)
+          and every key: Int { other.entry_at(key) == result.entry_at(key) } {
+        other.digest == digest
+      }
+    }
+  }
+
+  loaded = prolly.load_with(config, decoders, digest, read_block, at_hand)
+  prove every other: ProllyMap<Int, Int> {
+    if loaded.is_valid()
+        and other.is_valid()
+        and identical(other.config, loaded.config)
+        and every key: Int { other.entry_at(key) == loaded.entry_at(key) } {
+      other.digest == loaded.digest
+    }
+  } by {
+    prolly.same_entries_same_tree(other, loaded)
+  }
+
+  loaded
 }
 
 // A loop over a diff gets just what comparing entry by entry finds.

@@ -11,6 +11,13 @@ pub spec fn Chunk.is_subtree(self, config: Config<K, V>) -> Bool {
     and every key: K { @is_right_at(key, config) }
 }
 
+pub spec fn are_subtrees<K: Copy + Owned, V: Copy + Owned>(
+  chunks: [Chunk<K, V>],
+  config: Config<K, V>,
+) -> Bool {
+  every chunk in chunks { chunk.is_subtree(config) }
+}
+
 // A key makes the cuts that its rank calls for. If that's above this chunk's level, the chunk ends
 // there.
 spec fn Chunk.is_right_at(self, key: K, config: Config<K, V>) -> Bool {
@@ -67,12 +74,46 @@ pub proof fn children_are_subtrees<K: Copy + Owned, V: Copy + Owned>(
     every i in 0..children.size { children[i].is_subtree(config) }
   }
 
+  claim every child in parent.children() { child.is_subtree(config) }
+
   if parent.body is :branch(cuts, children) {
     prove every i in 0..children.size { children[i].is_subtree(config) } by {
       prove every key: K { children[i].is_right_at(key, config) } by {
         child_is_right(parent, cuts, children, i, key, config)
       }
     }
+  }
+}
+
+pub proof fn some_are_subtrees<K: Copy + Owned, V: Copy + Owned>(
+  picked: [Chunk<K, V>],
+  chunks: [Chunk<K, V>],
+  config: Config<K, V>,
+) {
+  require are_subtrees(chunks, config)
+  require every each in picked {
+    any chunk in chunks { identical(each, chunk) }
+  }
+
+  claim are_subtrees(picked, config)
+}
+
+pub proof fn some_children_are_subtrees<K: Copy + Owned, V: Copy + Owned>(
+  picked: [Chunk<K, V>],
+  parents: [Chunk<K, V>],
+  config: Config<K, V>,
+) {
+  require are_subtrees(parents, config)
+  require every each in picked {
+    any parent in parents {
+      any child in parent.children() { identical(each, child) }
+    }
+  }
+
+  claim are_subtrees(picked, config)
+
+  prove every parent in parents { are_subtrees(parent.children(), config) } by {
+    children_are_subtrees(parent, config)
   }
 }
 
