@@ -1,6 +1,7 @@
 // A save writes just the blocks that a store lacks, and may stop at any point.
 import codec
-import prolly { Config, Digest }
+import prolly { Config, Digest, Store }
+import tasks
 import ./model { Pair, Setup, Step }
 import ./stores {
   MemoryStore, Outage, Texts, as_utf8, digests_of, map_a, map_b, pairs_of_a, store_of,
@@ -69,6 +70,55 @@ test "saves add just what's lacking, and leave no gap wherever they stop" (
     }
 
     expect store.has_no_gap() and Set.of(store.blocks.keys()) == wanted
+  }
+}
+
+// One store for several tasks.
+shared port Shelf = SharedStore { holds, put, contents }
+
+type SharedStore { store: MemoryStore = MemoryStore {} }
+
+fn SharedStore.holds(self, digest: Digest) -> Bool { @store.blocks.has(digest) }
+fn SharedStore.contents(self) -> MemoryStore { @store }
+
+fn SharedStore.put(edit self, digest: Digest, take block: List<u8>) {
+  if @store.blocks.get(digest) is some(earlier) { expect earlier == block }
+  @store.blocks[digest] = block
+  expect @store.has_no_gap()
+}
+
+// Other devices may act during each of its calls.
+data Device { delay: Duration }
+
+Device is Store {
+  fn has(edit self, digest: Digest) -> Bool {
+    _ = tasks.sleep(@delay)
+    Shelf.holds(digest)
+  }
+
+  fn write(edit self, digest: Digest, take block: List<u8>) {
+    _ = tasks.sleep(@delay)
+    Shelf.put(digest, block)
+  }
+}
+
+type Delay = Int where 1 <= it <= 5
+type FewSteps = List<Step> where it.size <= 4
+data Turn { steps: FewSteps, delay: Delay }
+
+test "saves that share a store at the same time each leave their map whole" (
+  setup: Setup,
+  turns: [Turn; 3],
+) {
+  base = Pair.of(setup.config(), [:fill(0, 20)])
+  with Shelf = SharedStore {} {
+    _ = tasks.map(turns, turn => {
+      map = base.after(turn.steps).map
+      var device = Device { delay: Duration.from_ms(turn.delay) }
+      map.save(edit device)
+      store = Shelf.contents()
+      expect prolly.load(map.config, map.digest, digest => store.blocks.get(digest)) == map
+    })
   }
 }
 
