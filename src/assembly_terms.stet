@@ -176,16 +176,6 @@ proof fn branch_ends_with_last_child<K: Copy + Owned, V: Copy + Owned>(
 
   if ending is some(item) {
     child_has_its_share(parent, cuts, children, cuts.size, item.entry().key, config)
-    prove parent.is_right_at(item.entry().key, config)
-  }
-
-  prove every key: K {
-    if parent.item_at(key, config) is some(item) and item.rank > parent.level {
-      identical(ending, some(item))
-    }
-  } by {
-    prove parent.is_right_at(key, config)
-    child_has_its_share(parent, cuts, children, cuts.size, key, config)
   }
 }
 
@@ -213,14 +203,6 @@ proof fn ending_is_last<K: Copy + Owned, V: Copy + Owned>(
     children_are_subtrees(chunk, config)
     ending_is_last(children[cuts.size], config)
     branch_ends_with_last_child(chunk, cuts, children, chunk.last_ranked(), config)
-  } else {
-    prove every key: K {
-      if chunk.item_at(key, config) is some(item) and item.rank > 0 {
-        identical(chunk.last_ranked(), some(item))
-      }
-    } by {
-      prove chunk.is_right_at(key, config)
-    }
   }
 }
 
@@ -247,11 +229,8 @@ proof fn branch_is_right<K: Copy + Owned, V: Copy + Owned>(
   claim branch.is_ordered(config) and branch.is_fresh(config)
   claim every key: K { branch.is_right_at(key, config) }
 
-  prove branch.is_ordered(config)
-
   ending_is_last(partial.children[partial.cuts.size], config)
   prove every key: K { branch.is_right_at(key, config) } by {
-    prove partial.children[cut_slot(partial.cuts, key, config)].is_subtree(config)
     parent_is_right(branch, partial.cuts, partial.children, key, config)
   }
 }

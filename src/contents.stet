@@ -247,16 +247,7 @@ pub proof fn count_is_right<K: Copy + Owned, V: Copy + Owned>(
 
     prove every n in 0..children.size + 1 {
       children[..n].sum(child => child.entry_count) == items_of(children[..n]).size
-    } by {
-      if n > 0 {
-        prove identical(
-          items_of(children[..n]),
-          items_of(children[..n - 1]) + children[n - 1].items(),
-        )
-      }
     }
-
-    prove chunk.entry_count == items_of(children[..children.size]).size
   }
 }
 
