@@ -73,7 +73,13 @@ fn Loader.fetch<K: Copy + Owned, V: Copy + Owned, E>(
     block = read_block(digest) else fail BadBlock.missing(digest)
     decoded = blocks.decode(block, digest, @config, @decoders) else fail BadBlock.invalid(digest)
     match take decoded {
-      :leaf(leaf) => @chunks[digest] = leaf
+      :leaf(leaf) => {
+        // Without this step, the proof takes minutes.
+        spec before = self
+        spec added = leaf
+        @chunks[digest] = leaf
+        proof if before.is_valid() { stays_valid(before, self, added) }
+      }
       :branch(children) => @children[digest] = children
     }
   }
