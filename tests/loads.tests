@@ -1,5 +1,6 @@
 // A load gives back what was saved.
 import bytes { Bytes }
+import codec
 import prolly { Config, DifferentConfigs, ProllyMap }
 import ../src/tree
 import ./model { Ordering, Pair, Setup, Step, subsets }
@@ -163,4 +164,49 @@ test "the standard config loads odd floats, Sets and Maps" {
   expect map.scan().map(entry => entry.value) == saved.scan().map(entry => entry.value)
   expect map.scan().first()?.key.bits() == (-0.0).bits()
   expect store.add(notes_with(tags.reversed())) == 0
+}
+
+type Shape = dot | line(Int, List<Int>)
+
+// With its Set, this is written as a tree that has each kind of part.
+data Mixed is Bytes {
+  missing: Int?,
+  small: Int,
+  large: u64,
+  single: F32,
+  double: F64,
+  text: Text,
+  list: List<Int>,
+  shape: Shape,
+  tags: Set<Text>,
+}
+
+// Users' stores hold blocks like this one, so never record it again from newer code.
+const earlier_digest = "cc722ac18e2e8657765fd9867b32856dff7504a52aa5ec5d7d2995454c901912"
+
+const earlier_block: List<Text> = [
+  "0201018b0162416c02624172e909b61fca39e5447a5448566466e3aff3b4d8f362416c026241624962416c01",
+  "62416241616241624962416c016241624162624166e10000c03f63416319fc0102624169026241624062416c",
+  "026241690162416919e80362416939e7036241751fffffffffffffffff624164e2000000000000d0bf62412d",
+  "006241624374656162412d00",
+]
+
+test "a block that an earlier build saved still loads, and is still what's saved" {
+  mixed = Mixed {
+    missing: none,
+    small: -1000,
+    large: u64.max_value(),
+    single: 1.5,
+    double: -0.25,
+    text: "tea",
+    list: [1, 1000],
+    shape: :line(2, []),
+    tags: Set.of(["b", "a"]),
+  }
+
+  map = ProllyMap<Int, (Mixed, Int?)>.of_pairs(Config.standard(), [(1, (mixed, none))])
+  block = codec.from_hex(earlier_block.join("")) else panic("it's hex")
+  expect codec.hex(map.digest) == earlier_digest
+  expect prolly.load(map.config, map.digest, _ => block) == map
+  expect store_of(map).blocks == Map.of_pairs([(map.digest, block)])
 }
