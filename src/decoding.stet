@@ -34,30 +34,30 @@ fn read_tree(flat: [u8], edit at: Int) -> Tree {
   // The kind's letter comes after the headers of its tuple and its text.
   match flat.get(at + 2) else fail Malformed {} {
     '-' => {
-      _ = read_part<(Str, Int)>(flat, edit at)
+      _ = read_part<Int>(flat, edit at)
       :absent
     }
-    'i' => :int(read_part<(Str, Int)>(flat, edit at).1)
-    'u' => :large(read_part<(Str, u64)>(flat, edit at).1)
-    'f' => :f32(read_part<(Str, F32)>(flat, edit at).1)
-    'd' => :f64(read_part<(Str, F64)>(flat, edit at).1)
-    'b' => :raw(read_part<(Str, List<u8>)>(flat, edit at).1)
+    'i' => :int(read_part<Int>(flat, edit at))
+    'u' => :large(read_part<u64>(flat, edit at))
+    'f' => :f32(read_part<F32>(flat, edit at))
+    'd' => :f64(read_part<F64>(flat, edit at))
+    'b' => :raw(read_part<List<u8>>(flat, edit at))
     'l' => {
-      count = read_part<(Str, Int)>(flat, edit at).1
+      count = read_part<Int>(flat, edit at)
       var items = List<Tree>()
       for _ in 0..count { items.push(read_tree(flat, edit at)) }
       :list(items)
     }
     'r' => {
       var fields = List<(u16, Tree)>()
-      for name in read_part<(Str, List<u16>)>(flat, edit at).1 {
+      for name in read_part<List<u16>>(flat, edit at) {
         fields.push((name, read_tree(flat, edit at)))
       }
 
       :record(fields)
     }
     'c' => {
-      (_, name, count) = read_part<(Str, u16, Int)>(flat, edit at)
+      (_, name, count) = bytes.try_decode_at<(Str, u16, Int)>(flat, edit at) else fail Malformed {}
       var values = List<Tree>()
       for _ in 0..count { values.push(read_tree(flat, edit at)) }
       :case(name, values)
@@ -66,9 +66,12 @@ fn read_tree(flat: [u8], edit at: Int) -> Tree {
   }
 }
 
-// T is the part's whole tuple. `stet add` reports an error for a generic function that reads a
-// tuple with a type parameter in it, such as `(Str, T)`.
-fn read_part<T: Bytes<Anywhere>>(flat: [u8], edit at: Int) -> T {
+// Reads a pair of a kind's letter and a T, a piece at a time. `stet add` reports an error for a
+// generic function that reads it whole, as a `(Str, T)`.
+fn read_part<T: Bytes<Anywhere> + Owned>(flat: [u8], edit at: Int) -> T {
+  if flat.get(at) != Marker.list.byte + 2 { fail Malformed {} }
+  at += 1
+  _ = bytes.try_decode_at<Str>(flat, edit at) else fail Malformed {}
   bytes.try_decode_at<T>(flat, edit at) else fail Malformed {}
 }
 
