@@ -43,3 +43,25 @@ END
 
 stet run $folder/on_disk.stet -- save
 [ "$(stet run $folder/on_disk.stet)" = true ]
+
+# A Literal saves with no error, but a program that loads one isn't built.
+cat > $folder/literal.stet <<'END'
+import prolly { Config, Digest, ProllyMap, Store }
+
+type Printer {}
+
+Printer is Store {
+  fn has(edit self, _digest: Digest) -> Bool { false }
+  fn write(edit self, _digest: Digest, take _block: List<u8>) { Console.print("written") }
+}
+
+fn main() {
+  map = ProllyMap<Int, Literal>.of_pairs(Config.standard(), [(1, "tea")])
+  var printer = Printer {}
+  map.save(edit printer)
+}
+END
+
+[ "$(stet run $folder/literal.stet)" = written ]
+sed 's|^  map.save.*|  _ = prolly.load(map.config, map.digest, _ => none)|' $folder/literal.stet > $folder/literal_load.stet
+stet run $folder/literal_load.stet 2>&1 | grep -q 'error: refused: This type contains a `Literal`'

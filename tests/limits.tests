@@ -1,0 +1,63 @@
+// The rare values that README.md lists as limits. Each saves with no error.
+import bytes { Anywhere, Bytes }
+import format
+import json
+import prolly { Config, ProllyMap }
+import ./stores { store_of }
+
+fn reloaded<V: Copy + Owned + Bytes<Anywhere>>(map: ProllyMap<Int, V>) -> ProllyMap<Int, V> {
+  store = store_of(map)
+  prolly.load(map.config, map.digest, digest => store.blocks.get(digest))
+}
+
+fn with_value<V: Copy + Owned + Bytes<Anywhere>>(value: V) -> ProllyMap<Int, V> {
+  ProllyMap.of_pairs(Config.standard(), [(0, value)])
+}
+
+fn nested(levels: Int) -> json.Tree {
+  var tree: json.Tree = :null
+  for _ in 0..levels { tree = :list([tree]) }
+  tree
+}
+
+test "one JSON tree that's over 100 levels deep keeps its whole version from loading" {
+  var map = with_value(nested(100))
+  for key in 1..100 { map.put(key, :null) }
+  expect reloaded(map) == map
+
+  map.put(0, nested(101))
+  store = store_of(map)
+  expect store.blocks.size == map.chunks().size and store.has_no_gap()
+  expect prolly.load(map.config, map.digest, digest => store.blocks.get(digest)) fails :invalid(_)
+}
+
+type ByHand<T> { inner: T }
+
+ByHand<T: Bytes<Anywhere> + Owned> is Bytes<Anywhere> {
+  fn put_to(self, edit out: bytes.Out, depth: format.Levels) { @inner.put_to(edit out, depth) }
+
+  fn get_from<I: format.Reader of bytes.In>(edit input: I, depth: format.Levels) -> ByHand<T>? {
+    ByHand { inner: try T.get_from(edit input, depth) }
+  }
+}
+
+test "handwritten lists and tuples of numbers don't load together beside a Set" {
+  both = ByHand<(List<Int>, (Int, Int))> { inner: ([1000, 2000], (1000, 2000)) }
+  expect reloaded(with_value(both)).size == 1
+  expect reloaded(with_value((both, Set.of([1])))) fails :invalid(_)
+}
+
+data Newer is Bytes { tags: Set<Int>, added: List<Int> }
+data Older is Bytes { tags: Set<Int>, rest: bytes.Unknown }
+
+test "a list of numbers that an Unknown keeps beside a Set comes back as a tuple" {
+  newer = Newer { tags: Set.of([1]), added: [1000, 2000] }
+  saved = with_value(bytes.try_decode<Older>(bytes.encode(newer)) else panic("it's kept"))
+  loaded = reloaded(saved)
+  expect loaded.digest == saved.digest
+  expect loaded.get(0) is some(older) and bytes.try_decode<Newer>(bytes.encode(older)) is none
+
+  store = store_of(loaded)
+  config = Config<Int, Newer>.standard()
+  expect prolly.load(config, saved.digest, digest => store.blocks.get(digest)).get(0) == newer
+}
