@@ -1,11 +1,7 @@
 # Notes
 
 ## Open questions
-- The ticket has a load read only what the map at hand lacks, in logarithmic time. Both hold for every version that was really saved, even if its blocks are damaged. But a forged tree may list a chunk where it can't belong, such as on another level, and finding it at hand would take a search of the whole map. Is it all right that such a load asks the store for that chunk, and then fails?
-- The ticket has the standard config load every type that it takes, and keeps the digests. These cases can't have both. Is it all right to leave them?
-  - Stet itself can't read back a `Literal`, or a `json.Tree` that's over 100 levels deep. Both can be saved. A load of the first stops the build, and one of the second fails as invalid.
-  - If a type has a Map or a Set, its bytes don't say which lists of numbers Stet had packed, so a load goes by the type. A list of numbers that a `bytes.Unknown` keeps may therefore come back as a tuple. That's the same entry, and a build that knows the field loads it from a store as a list, but can't read it from `bytes.encode` of the loaded value.
-  - For the same reason, such a value fails as invalid if its parts that have a handwritten `put_to` write both lists and tuples of numbers. It loads once those parts have a `StandIn` for the same bytes.
+None.
 
 ## Rules that must always hold
 1. Two maps with the same entries and settings have the same chunks and root digest, however they were edited.
@@ -16,13 +12,14 @@
 6. A merge loses nobody's edit: it keeps what only one side changed, and asks me about each key that the two changed differently.
 7. An edit takes logarithmic time, and a diff about that for each change in its range, however large the map is. A scan pays only for its range, and a merge only for the keys that differ between the closest two of its three maps.
 8. No map ever holds a key that its ordering puts before itself, and no strict ordering is ever refused.
-9. What I save, I get back: with the same config, a load gives the same entries, chunks and digest, in this process or another.
+9. What I save, I get back: with the same config, a load gives the same entries, chunks and digest, in this process or another, and with any later version of the package. The only exceptions are the rare types that README.md lists as limits.
 10. Whatever the store holds, a load either fails, or gives a map with the digest that I asked for and the very chunks that building it from its entries would give. Every other rule holds for that map.
-11. A save writes only what the store lacks, and a load reads only what the map at hand lacks, once each. Beside another version, each takes about logarithmic time for each key that differs.
+11. A save writes only what the store lacks, and a load that succeeds reads only what the map at hand lacks, once each. Beside another version, each takes about logarithmic time for each key that differs.
 12. If a save stops at any point, earlier versions still load, and a later save of any map leaves that map whole.
 13. No bytes make a load panic, hang, or use memory out of proportion to what it has read.
+14. I can add the package to a project as README.md says, with no error, and its examples then run as shown.
 
-Rules 5, 6, 9 and 12 need a collision-resistant hash, rule 7 a well-spread one, and rule 11 both. All but rule 8 need an ordering and encoders that keep the rules in README.md.
+Rules 5, 6, 9 and 12 need a collision-resistant hash, rule 7 a well-spread one, and rule 11 both. All but rules 8 and 14 need an ordering and encoders that keep the rules in README.md.
 
 ## Other rules
 - Entries are the same if their keys and values are encoded as the same bytes. So 0.0 and -0.0 differ, and a NaN is the same as a NaN. Under the standard config, reordering a Map or a Set is no edit, so a merge may drop it.
@@ -36,4 +33,5 @@ Rules 5, 6, 9 and 12 need a collision-resistant hash, rule 7 a well-spread one, 
 - Decoders aren't part of a config, so maps that were loaded with different ones, or never loaded, can be diffed and merged.
 - A chunk has just one valid block. An entry is invalid unless what the decoders make of it is encoded as the same bytes again.
 - A load doesn't panic on a key that's before itself. It fails, and calls that leaf invalid.
+- A load of a forged tree may read a chunk that's at hand, if it then fails. A load that succeeds never does, and nor does one of a version that was really saved, even if its blocks are damaged.
 - If good chunks are put together wrongly, a load names the branch that lists them. If a tree is taller than any config builds, it names the root.
