@@ -18,8 +18,10 @@ None.
 12. If a save stops at any point, earlier versions still load, and a later save of any map leaves that map whole.
 13. No bytes make a load panic, hang, or use memory out of proportion to what it has read.
 14. I can add the package to a project as README.md says, with no error, and its examples then run as shown.
+15. Removing a range takes out exactly the entries that a scan of it would give, tells me how many, and leaves every other entry as it was.
+16. Removing a range takes expected logarithmic time however many entries go, apart from freeing their memory.
 
-Rules 5, 6, 9 and 12 need a collision-resistant hash, rule 7 a well-spread one, and rule 11 both. All but rules 8 and 14 need an ordering and encoders that keep the rules in README.md.
+Rules 5, 6, 9 and 12 need a collision-resistant hash, rules 7 and 16 a well-spread one, and rule 11 both. All but rules 8 and 14 need an ordering and encoders that keep the rules in README.md.
 
 ## Other rules
 - Entries are the same if their keys and values are encoded as the same bytes. So 0.0 and -0.0 differ, and a NaN is the same as a NaN. Under the standard config, reordering a Map or a Set is no edit, so a merge may drop it.
