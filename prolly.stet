@@ -10,16 +10,18 @@ import ./src/config as configs
 import ./src/diffs
 import ./src/loading
 import ./src/merges
+import ./src/ranges
 import ./src/saving
 import ./src/tree { Chunk, Item }
 import ./src/walk
+import ./src/ranges
 
 pub type Config<K, V> = configs.Config<K, V>
 pub type ChunkSize = configs.ChunkSize
 pub type Digest = configs.Digest
 pub type Entry<K: Copy + Owned, V: Copy + Owned> = tree.Entry<K, V>
-pub type Bound<K: Copy + Owned> = walk.Bound<K>
-pub type KeyRange<K: Copy + Owned> = walk.KeyRange<K>
+pub type Bound<K: Copy + Owned> = ranges.Bound<K>
+pub type KeyRange<K: Copy + Owned> = ranges.KeyRange<K>
 pub type Direction = walk.Direction
 pub type Scan<K: Copy + Owned, V: Copy + Owned> = walk.Scan<K, V>
 pub type Change<K: Copy + Owned, V: Copy + Owned> = diffs.Change<K, V>

@@ -3,8 +3,9 @@
 part diff_terms
 
 import ./config { Config }
+import ./ranges { KeyRange }
 import ./tree { Chunk, Entry, Item }
-import ./walk { KeyRange, Scan }
+import ./walk { Scan }
 
 // `updated` has the old entry and then the new one. Each has its key, since keys that the ordering
 // ties may be spelled differently.

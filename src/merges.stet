@@ -2,8 +2,8 @@
 
 import ./config { Config, Digest }
 import ./diffs
+import ./ranges { KeyRange }
 import ./tree { Chunk, Entry, Item }
-import ./walk { KeyRange }
 
 // A key that the two sides changed differently. A value is none where that map doesn't have the
 // key.

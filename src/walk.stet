@@ -3,33 +3,8 @@
 part walk_terms
 
 import ./config { Config }
+import ./ranges { KeyRange }
 import ./tree { Chunk, Entry, Item }
-
-pub type Bound<K: Copy + Owned> = unbounded | including(K) | excluding(K)
-
-// `low` and `high` go by the map's ordering. If `high` is before `low`, the range is empty.
-pub data KeyRange<K: Copy + Owned> { low: Bound<K> = :unbounded, high: Bound<K> = :unbounded }
-
-// The keys from `low` up to `high`, with `low` and without `high`.
-pub fn KeyRange.half_open(take low: K, take high: K) -> KeyRange<K> {
-  KeyRange { low: :including(low), high: :excluding(high) }
-}
-
-fn KeyRange.starts_after<K, V>(self, key: K, config: Config<K, V>) -> Bool {
-  match @low {
-    :unbounded => false
-    :including(low) => config.is_before(key, low)
-    :excluding(low) => not config.is_before(low, key)
-  }
-}
-
-fn KeyRange.ends_before<K, V>(self, key: K, config: Config<K, V>) -> Bool {
-  match @high {
-    :unbounded => false
-    :including(high) => config.is_before(high, key)
-    :excluding(high) => not config.is_before(key, high)
-  }
-}
 
 pub type Direction = ascending | descending
 

@@ -2,26 +2,6 @@
 
 part of walk
 
-pub spec fn KeyRange.has<K: Copy + Owned, V: Copy + Owned>(
-  self,
-  key: K,
-  config: Config<K, V>,
-) -> Bool {
-  is_past_low = match @low {
-    :unbounded => true
-    :including(low) => not config.is_before(key, low)
-    :excluding(low) => config.is_before(low, key)
-  }
-
-  is_short_of_high = match @high {
-    :unbounded => true
-    :including(high) => not config.is_before(high, key)
-    :excluding(high) => config.is_before(key, high)
-  }
-
-  is_past_low and is_short_of_high
-}
-
 pub spec fn within<K: Copy + Owned, V: Copy + Owned>(
   items: [Item<K, V>],
   range: KeyRange<K>,
