@@ -226,6 +226,18 @@ pub fn ProllyMap.remove(edit self, key: K) -> ignorable V? {
   removed.into_value()
 }
 
+// Removes the entries that a scan of this range would give, and returns how many there were. Apart
+// from freeing their memory, that takes about as long as a few calls of `remove`.
+pub fn ProllyMap.remove_range(edit self, range: KeyRange<K>) -> ignorable Size {
+  // If there's nothing to remove, no chunk is copied or hashed.
+  if @scan(range).first() is none { return 0 }
+
+  size_before = @size
+  @root.remove_range(range, @config)
+  @rehash()
+  size_before - @size
+}
+
 // Maps with different configs have digests, and perhaps orders, that can't be compared.
 pub data DifferentConfigs {}
 

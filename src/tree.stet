@@ -9,6 +9,7 @@
 part assembly, assembly_terms, contents, invariants, uniqueness
 
 import ./config { Config, Digest, Kind }
+import ./ranges { KeyRange }
 
 pub data Entry<K: Copy + Owned, V: Copy + Owned> { key: K, value: V }
 
@@ -213,9 +214,15 @@ pub fn Chunk.remove(edit self, key: K, config: Config<K, V>) {
 
   @remove_below(key, config)
   proof if @is_ordered(config) { spelling_is_ignored(self, key, config) }
-  spec tall = self
+  @drop_spare_levels(config)
+}
+
+// Undoes the levels that `insert` added for keys that have gone.
+fn Chunk.drop_spare_levels(edit self, config: Config<K, V>) {
   while @body is :branch(_, [only]) {
-    invariant if tall.is_ordered(config) { @is_ordered(config) and @searches_like(tall, config) }
+    invariant if (old self).is_ordered(config) {
+      @is_ordered(config) and @searches_like(old self, config)
+    }
 
     self = copy only
   }
@@ -260,6 +267,46 @@ fn Chunk.remove_cut(edit self, key: K, config: Config<K, V>) {
   cut = cuts.edit_value(list => list.remove(at))
   rest = children.edit_value(list => list.remove(at + 1))
   children.edit_value(list => list[at].join(cut, rest, config))
+}
+
+// Removes the keys in a range from the tree that this is the root of.
+pub fn Chunk.remove_range(edit self, range: KeyRange<K>, config: Config<K, V>) {
+  @remove_range_below(range, config)
+  @drop_spare_levels(config)
+}
+
+// Once a branch has no cut in the range, all that's left of the range is in one child. So this goes
+// down a single path, however wide the range is.
+fn Chunk.remove_range_below(edit self, range: KeyRange<K>, config: Config<K, V>) {
+  @remove_cuts(range, config)
+  match edit @body {
+    :leaf(items) => {
+      first = items.partition_point(item => range.starts_after(item.entry().key, config))
+      count =
+        items[first..].partition_point(item => not range.ends_before(item.entry().key, config))
+      items.edit_value(list => list.remove_range(first, first + count))
+    }
+    :branch(cuts, children) => {
+      at = cuts.partition_point(cut => range.starts_after(cut, config))
+
+      // allow(may-not-terminate): each call is a level lower, and no rank is above 64.
+      children.edit_value(list => list[at].remove_range_below(range, config))
+    }
+  }
+}
+
+// Removes this chunk's cuts that are in the range. The children between them are wholly inside it,
+// so they're dropped unopened, and the two on either side are joined.
+fn Chunk.remove_cuts(edit self, range: KeyRange<K>, config: Config<K, V>) {
+  @digest = none
+  :branch(cuts, children) = edit @body else return
+  first = cuts.partition_point(cut => range.starts_after(cut, config))
+  last = cuts.partition_point(cut => not range.ends_before(cut, config))
+  if last <= first { return }
+  (cut, rest) = (copy cuts[first], copy children[last])
+  cuts.edit_value(list => list.remove_range(first, last))
+  children.edit_value(list => list.remove_range(first + 1, last + 1))
+  children.edit_value(list => list[first].join(cut, rest, config))
 }
 
 // Undoes `rest = split_after(cut)`.

@@ -1,16 +1,5 @@
 import prolly { Config, Digest, ProllyMap }
-import ./model { Ordering, Pair, Setup, Step }
-
-fn expect_agreement(pair: Pair) {
-  expect pair.map.size == pair.model.size and pair.map.is_empty() == pair.model.is_empty()
-  for key in -1..=48 {
-    value = pair.entry_at(key)?.value
-    expect pair.map.get(key) == value and pair.map.has(key) == (value is not none)
-  }
-
-  chunks = model.chunks_of(pair.model, pair.map.config)
-  expect pair.map.chunks() == chunks and pair.map.digest == chunks[0].digest
-}
+import ./model { Ordering, Pair, Setup, Step, expect_agreement }
 
 test "every version keeps its entries, in the tree that's built from them alone" (
   setup: Setup,

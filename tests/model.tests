@@ -77,6 +77,23 @@ fn Pair.remove(edit self, key: Int) {
   expect @map.remove(key) == @model.swap_remove(@ordering.place(key))?.value
 }
 
+pub fn Pair.remove_range(edit self, range: SmallRange) {
+  doomed = @model.values().filter(entry => range.has(entry.key, @ordering))
+  expect @map.remove_range(range.keys()) == doomed.size
+  for entry in doomed { _ = @model.swap_remove(@ordering.place(entry.key)) }
+}
+
+pub fn expect_agreement(pair: Pair) {
+  expect pair.map.size == pair.model.size and pair.map.is_empty() == pair.model.is_empty()
+  for key in -1..=48 {
+    value = pair.entry_at(key)?.value
+    expect pair.map.get(key) == value and pair.map.has(key) == (value is not none)
+  }
+
+  chunks = chunks_of(pair.model, pair.map.config)
+  expect pair.map.chunks() == chunks and pair.map.digest == chunks[0].digest
+}
+
 // A map for each set of the first `count` keys. The bits of its position say which keys it has.
 pub fn subsets(config: Config<Int, Int>, count: Size) -> List<Pair> {
   List.filled_by(1 << count, set => {
