@@ -38,6 +38,12 @@ fn without(manifest: Manifest, name: Str) -> Manifest {
   edited
 }
 
+fn without_range(manifest: Manifest, range: KeyRange<Text>, count: Size) -> Manifest {
+  var edited = manifest
+  check(edited.remove_range(range) == count, "remove range")
+  edited
+}
+
 fn around(name: Str) -> KeyRange<Text> {
   KeyRange { low: :including(name), high: :including(name) }
 }
@@ -81,6 +87,13 @@ fn measure(size: Size) -> List<Timing> {
   empty = Manifest.new(base.config)
   grown_twins = names.map(name => with_file(twin, "{name}pp"))
 
+  // This has the folders module-1, module-10 to module-19, and module-100 to module-199.
+  ninth = KeyRange<Text>.half_open("src/module-1", "src/module-2")
+  trimmed =
+    Manifest.of_pairs(base.config, files.filter(file => not file.0.starts_with("src/module-1")))
+  check(without_range(base, ninth, size / 1000 * 111) == trimmed, "remove range")
+  check(without_range(base, KeyRange {}, size) == empty, "remove range")
+
   saving = Clock.monotonic()
   saved = new_blocks(base, Blocks())
   loading = Clock.monotonic()
@@ -96,6 +109,16 @@ fn measure(size: Size) -> List<Timing> {
     timed("get", at => check(base.has(names[at]), "get")),
     timed("put", at => check(with_file(base, "{names[at]}pp").size == size + 1, "put")),
     timed("remove", at => check(without(base, names[at]).digest == shrunk[at].digest, "remove")),
+    timed("remove folder", at => {
+      folder = KeyRange<Text>.half_open("src/module-{at}/", "src/module-{at}0")
+      check(not without_range(base, folder, size / 1000).has(path(at)), "remove folder")
+    }),
+    timed("remove ninth", _ => {
+      check(
+        without_range(base, ninth, size - trimmed.size).digest == trimmed.digest,
+        "remove ninth",
+      )
+    }),
     timed("scan", at => {
       check(base.scan(KeyRange { low: :including(names[at]) }).first()?.key == names[at], "scan")
     }),

@@ -27,6 +27,7 @@ type Job =
   | get(Numbers, Int)
   | put(Numbers, Int)
   | remove(Numbers, Int)
+  | remove_range(Numbers, KeyRange<Int>)
   | build
   | apply(Numbers, List<Change<Int, Int>>)
   | scan(Numbers, KeyRange<Int>, Direction)
@@ -42,6 +43,11 @@ fn Job.run(self) -> Int {
     :remove(map, key) => {
       var edited = copy map
       edited.remove(key)
+      edited.size
+    }
+    :remove_range(map, range) => {
+      var edited = copy map
+      edited.remove_range(range)
       edited.size
     }
     :build => filled_with(0).size
@@ -92,6 +98,25 @@ test "an edit hashes one path, and goes down a few" {
   expect_cost(limit, size, key => :put(map, key))
   expect_cost(limit, size + 1, key => :put(map, key + 1))
   expect_cost(limit, size - 1, key => :remove(map, key))
+}
+
+test "removing a range hashes one path, however many entries go" {
+  map = filled_with(0)
+  limit = Work { hashed: levels, opened: 2 * levels }
+  count = each(1, 10, 1000, 4000)
+  for first in 0..=size - count by 83 {
+    range = KeyRange<Int>.half_open(2 * first, 2 * (first + count))
+    expect_within(limit, size - count, :remove_range(map, range))
+  }
+
+  expect_within(limit, 0, :remove_range(map, KeyRange {}))
+}
+
+test "removing an empty or backward range hashes nothing" {
+  map = filled_with(0)
+  limit = Work { opened: 2 * levels }
+  expect_cost(limit, size, key => :remove_range(map, KeyRange.half_open(key + 1, key + 2)))
+  expect_cost(limit, size, key => :remove_range(map, KeyRange.half_open(key + 1000, key)))
 }
 
 test "a batch of edits hashes each chunk once" {

@@ -1,4 +1,4 @@
-import prolly { Bound, Config, KeyRange, ProllyMap }
+import prolly { Bound, Change, Config, KeyRange, ProllyMap }
 import ./model { Edge, Ordering, Pair, Setup, SmallRange, Step, expect_agreement }
 import ./stores { Texts, as_utf8, map_a, store_of }
 
@@ -61,7 +61,7 @@ test "a range with no bounds empties the map, which keeps its config" {
   map.put("a", "0")
   expect map.size == 1
   expect first.diff(map).list()
-    == first.scan(closed("b", "e")).map(entry => prolly.Change<Text, Text>.removed(entry))
+    == first.scan(closed("b", "e")).map(entry => Change<Text, Text>.removed(entry))
 }
 
 fn is_after(a: Text, b: Text) -> Bool { a > b }
