@@ -6,7 +6,7 @@
 // An edit only clears the digests on its path, and `rehash` fills them in. So a batch of edits
 // hashes each chunk once.
 
-part assembly, assembly_terms, contents, invariants, uniqueness
+part assembly, assembly_terms, contents, invariants, range_terms, uniqueness
 
 import ./config { Config, Digest, Kind }
 import ./ranges { KeyRange }
@@ -271,6 +271,11 @@ fn Chunk.remove_cut(edit self, key: K, config: Config<K, V>) {
 
 // Removes the keys in a range from the tree that this is the root of.
 pub fn Chunk.remove_range(edit self, range: KeyRange<K>, config: Config<K, V>) {
+  claim if (old self).is_fresh(config) { @is_fresh(config) }
+  claim if (old self).is_canonical(config) {
+    @is_canonical(config) and @is_rest_of(old self, range, config)
+  }
+
   @remove_range_below(range, config)
   @drop_spare_levels(config)
 }
@@ -278,6 +283,11 @@ pub fn Chunk.remove_range(edit self, range: KeyRange<K>, config: Config<K, V>) {
 // Once a branch has no cut in the range, all that's left of the range is in one child. So this goes
 // down a single path, however wide the range is.
 fn Chunk.remove_range_below(edit self, range: KeyRange<K>, config: Config<K, V>) {
+  claim if (old self).is_fresh(config) { @is_fresh(config) }
+  claim if (old self).is_ordered(config) {
+    @differs_only_in(range, old self, config) and @lacks_range(range, config)
+  }
+
   @remove_cuts(range, config)
   match edit @body {
     :leaf(items) => {
@@ -298,12 +308,24 @@ fn Chunk.remove_range_below(edit self, range: KeyRange<K>, config: Config<K, V>)
 // Removes this chunk's cuts that are in the range. The children between them are wholly inside it,
 // so they're dropped unopened, and the two on either side are joined.
 fn Chunk.remove_cuts(edit self, range: KeyRange<K>, config: Config<K, V>) {
+  claim @digest is none
+  claim if (old self).is_fresh(config) { @is_fresh(config) }
+  claim if (old self).is_ordered(config) { @differs_only_in(range, old self, config) }
+  claim if (old self).is_ordered(config) and @body is :branch(cuts, _) {
+    every cut in cuts { not range.has(cut, config) }
+  }
+
   @digest = none
   :branch(cuts, children) = edit @body else return
   first = cuts.partition_point(cut => range.starts_after(cut, config))
   last = cuts.partition_point(cut => not range.ends_before(cut, config))
   if last <= first { return }
   (cut, rest) = (copy cuts[first], copy children[last])
+  proof if (old self).is_ordered(config) {
+    starts_after_earlier(rest, cuts[last - 1], cut, config)
+    prove are_neighbors(children[first], cut, rest, config)
+  }
+
   cuts.edit_value(list => list.remove_range(first, last))
   children.edit_value(list => list.remove_range(first + 1, last + 1))
   children.edit_value(list => list[first].join(cut, rest, config))

@@ -1,0 +1,61 @@
+// The terms that the claims on removing a range are written in, and some lemmas about them.
+
+part of tree
+
+// This tree has the items of `before`, except for those in the range.
+pub spec fn Chunk.is_rest_of(
+  self,
+  before: Chunk<K, V>,
+  range: KeyRange<K>,
+  config: Config<K, V>,
+) -> Bool {
+  every key: K {
+    identical(
+      @item_at(key, config),
+      if range.has(key, config) { none } else { before.item_at(key, config) },
+    )
+  }
+}
+
+spec fn Chunk.lacks_range(self, range: KeyRange<K>, config: Config<K, V>) -> Bool {
+  every key: K {
+    if range.has(key, config) { @lacks(key, config) }
+  }
+}
+
+// This chunk differs from `before` only in the range, and can take its place in an ordered tree.
+spec fn Chunk.differs_only_in(
+  self,
+  range: KeyRange<K>,
+  before: Chunk<K, V>,
+  config: Config<K, V>,
+) -> Bool {
+  @is_ordered(config)
+    and @level == before.level
+    and (every key: K {
+      range.has(key, config) or identical(@item_at(key, config), before.item_at(key, config))
+    })
+    and (every key: K {
+      range.has(key, config) or @cut_level(key, config) == before.cut_level(key, config)
+    })
+    and (every bound: K {
+      if before.starts_after(bound, config) { @starts_after(bound, config) }
+    })
+    and every bound: K {
+      if before.ends_by(bound, config) { @ends_by(bound, config) }
+    }
+}
+
+proof fn starts_after_earlier<K: Copy + Owned, V: Copy + Owned>(
+  chunk: Chunk<K, V>,
+  edge: K,
+  bound: K,
+  config: Config<K, V>,
+) {
+  require chunk.is_ordered(config), chunk.starts_after(edge, config)
+  require not config.is_before(edge, bound)
+  decreases chunk.level
+  claim chunk.starts_after(bound, config)
+
+  if chunk.body is :branch(_, children) { starts_after_earlier(children[0], edge, bound, config) }
+}
