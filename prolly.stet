@@ -229,12 +229,35 @@ pub fn ProllyMap.remove(edit self, key: K) -> ignorable V? {
 // Removes the entries that a scan of this range would give, and returns how many there were. Apart
 // from freeing their memory, that takes about as long as a few calls of `remove`.
 pub fn ProllyMap.remove_range(edit self, range: KeyRange<K>) -> ignorable Size {
+  spec before = old self
+
+  claim if before.is_valid() {
+    result == before.entries().filter(entry => range.has(entry.key, before.config)).size
+      and identical(
+        @entries(),
+        before.entries().filter(entry => not range.has(entry.key, before.config)),
+      )
+  }
+
+  claim if before.is_valid() {
+    every key: K {
+      identical(@entry_at(key), if range.has(key, @config) { none } else { before.entry_at(key) })
+    }
+  }
+
+  claim if before.is_valid() and result == 0 { identical(self, before) }
+
   // If there's nothing to remove, no chunk is copied or hashed.
-  if @scan(range).first() is none { return 0 }
+  if @scan(range).first() is none {
+    proof if @is_valid() { empty_range_has_no_key(self, range) }
+    return 0
+  }
 
   size_before = @size
   @root.remove_range(range, @config)
+  prove if before.is_valid() { @is_sound() }
   @rehash()
+  proof if before.is_valid() { rest_is_the_other_entries(before, self, range) }
   size_before - @size
 }
 

@@ -66,6 +66,49 @@ pub fn scanned(
   entries
 }
 
+// A removal takes out just what a real scan of its range gives, and counts it.
+pub fn scanned_and_removed(
+  edit map: ProllyMap<Int, Int>,
+  range: KeyRange<Int>,
+) -> (List<Entry<Int, Int>>, Size) {
+  claim if (old map).is_valid() {
+    result.0 == (old map).entries().filter(entry => range.has(entry.key, map.config))
+      and result.1 == result.0.size
+      and map.size == (old map).size - result.1
+  }
+
+  claim if (old map).is_valid() {
+    every entry in (old map).entries() {
+      map.entry_at(entry.key) == if result.0.has(entry) { none } else { some(entry) }
+    }
+  }
+
+  entries = scanned(map, range, :ascending)
+  proof if map.is_valid() { prolly.entries_are_the_contents(map) }
+  count = map.remove_range(range)
+  proof if map.is_valid() { prolly.entries_are_the_contents(map) }
+  (entries, count)
+}
+
+// The harm in a removal: it takes a neighbor, or its ends are swapped and it takes anything at all.
+pub fn drop_between(edit map: ProllyMap<Int, Int>, low: Int, high: Int) -> Size {
+  claim if (old map).is_valid() {
+    every key: Int {
+      if map.config.is_before(key, low) or map.config.is_before(high, key) {
+        map.entry_at(key) == (old map).entry_at(key)
+      } else {
+        map.entry_at(key) is none
+      }
+    }
+  }
+
+  claim if (old map).is_valid() and map.config.is_before(high, low) {
+    result == 0 and identical(map, old map)
+  }
+
+  map.remove_range(KeyRange { low: :including(low), high: :including(high) })
+}
+
 // A half-open range has its low key, in any spelling, and stops just short of its high one.
 pub proof fn half_open_has(config: Config<Int, Int>, low: Int, high: Int, key: Int) {
   claim KeyRange.half_open(low, high).has(key, config)

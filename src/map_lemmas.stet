@@ -32,6 +32,46 @@ proof fn spelling_is_ignored<K: Copy + Owned, V: Copy + Owned>(map: ProllyMap<K,
   tree.spelling_is_ignored(map.root, key, map.config)
 }
 
+proof fn empty_range_has_no_key<K: Copy + Owned, V: Copy + Owned>(
+  map: ProllyMap<K, V>,
+  range: KeyRange<K>,
+) {
+  require map.is_valid(), map.entries().filter(entry => range.has(entry.key, map.config)).is_empty()
+  claim every key: K {
+    if range.has(key, map.config) { map.entry_at(key) is none }
+  }
+
+  claim identical(
+    map.entries(),
+    map.entries().filter(entry => not range.has(entry.key, map.config)),
+  )
+
+  tree.items_are_the_contents(map.root, map.config)
+  walk.entries_follow_items(map.root.items(), range, map.config)
+  walk.range_keeps_order(map.root.items(), range, map.config)
+}
+
+// A map whose searches find all of another's items but those in a range lists just those entries.
+proof fn rest_is_the_other_entries<K: Copy + Owned, V: Copy + Owned>(
+  whole: ProllyMap<K, V>,
+  rest: ProllyMap<K, V>,
+  range: KeyRange<K>,
+) {
+  spec config = whole.config
+
+  require whole.goes_with(rest), rest.root.is_rest_of(whole.root, range, config)
+
+  claim identical(rest.entries(), whole.entries().filter(entry => not range.has(entry.key, config)))
+  claim whole.size - rest.size == whole.entries().filter(entry => range.has(entry.key, config)).size
+
+  prove whole.is_sound() and rest.is_sound()
+  tree.items_are_the_contents(whole.root, config)
+  tree.items_are_the_contents(rest.root, config)
+  tree.count_is_right(whole.root, config)
+  tree.count_is_right(rest.root, config)
+  tree.rest_is_outside_range(whole.root.items(), rest.root.items(), range, config)
+}
+
 // The first `count` changes of a full diff bring their own keys up to date, and leave the others.
 proof fn diff_applies_so_far<K: Copy + Owned, V: Copy + Owned>(
   older: ProllyMap<K, V>,

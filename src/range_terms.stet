@@ -59,3 +59,44 @@ proof fn starts_after_earlier<K: Copy + Owned, V: Copy + Owned>(
 
   if chunk.body is :branch(_, children) { starts_after_earlier(children[0], edge, bound, config) }
 }
+
+// Searches tell all about a sorted list, so if they find only what's outside the range, that's it.
+pub proof fn rest_is_outside_range<K: Copy + Owned, V: Copy + Owned>(
+  whole: [Item<K, V>],
+  rest: [Item<K, V>],
+  range: KeyRange<K>,
+  config: Config<K, V>,
+) {
+  require is_order(config), items_ascend(whole, config), items_ascend(rest, config)
+  require every key: K {
+    identical(
+      look_up(rest, key, config),
+      if range.has(key, config) { none } else { look_up(whole, key, config) },
+    )
+  }
+
+  decreases whole.size
+  claim identical(
+    rest.map(item => item.entry()),
+    whole.map(item => item.entry()).filter(entry => not range.has(entry.key, config)),
+  )
+
+  claim whole.size - rest.size
+    == whole.map(item => item.entry()).filter(entry => range.has(entry.key, config)).size
+
+  if rest.size > 0 {
+    prove identical(look_up(rest, rest[0].entry().key, config), some(rest[0]))
+  }
+
+  if whole.size == 0 { return }
+  first = whole[0]
+  prove identical(look_up(whole, first.entry().key, config), some(first))
+  prove identical(whole, [first] + whole[1..])
+  if range.has(first.entry().key, config) {
+    rest_is_outside_range(whole[1..], rest, range, config)
+  } else {
+    prove rest.size > 0 and identical(rest[0], first)
+    prove identical(rest, [first] + rest[1..])
+    rest_is_outside_range(whole[1..], rest[1..], range, config)
+  }
+}
