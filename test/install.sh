@@ -11,7 +11,8 @@ for number in $(seq "$(grep -c '^```stet' "$package/README.md")"); do
   cat "$folder/printed" >> "$folder/all"
 done
 
-printf '%s\n' 'egg 6' 'tea 5' true true 'buy tea' 'read 3 of 70 blocks' | diff - "$folder/all"
+printf '%s\n' 'egg 6' 'tea 5' true 'dropped 3, kept 3' true 'buy tea' 'read 3 of 70 blocks' \
+  | diff - "$folder/all"
 
 # Records with a Set and a Map go through the package's own reader, which no example above reaches.
 cat > src/main.stet <<'END'
