@@ -47,8 +47,6 @@ proof fn empty_range_has_no_key<K: Copy + Owned, V: Copy + Owned>(
   )
 
   tree.items_are_the_contents(map.root, map.config)
-  walk.entries_follow_items(map.root.items(), range, map.config)
-  walk.range_keeps_order(map.root.items(), range, map.config)
 }
 
 // A map whose searches find all of another's items but those in a range lists just those entries.
