@@ -21,15 +21,15 @@ None.
 15. Removing a range takes out exactly the entries that a scan of it would give, tells me how many, and leaves every other entry as it was.
 16. Removing a range takes expected logarithmic time however many entries go, apart from freeing their memory.
 
-Rules 5, 6, 9 and 12 need a collision-resistant hash, rules 7 and 16 a well-spread one, and rule 11 both. All but rules 8 and 14 need an ordering and encoders that keep the rules in README.md.
+Rules 5, 6, 9 and 12 need a collision-resistant hash, rules 7 and 16 a well-spread one, and rule 11 both. All but rules 8 and 14 need an ordering and encoders that keep the rules in README.md. A type that has a stand-in, or is written by hand or as its text, is trusted to keep the encoders' rule.
 
 ## Other rules
-- Entries are the same if their keys and values are encoded as the same bytes. So 0.0 and -0.0 differ, and a NaN is the same as a NaN. Under the standard config, reordering a Map or a Set is no edit, so a merge may drop it.
+- Entries are the same if their keys and values are encoded as the same bytes. So 0.0 and -0.0 differ, and a NaN is the same as a NaN. Under the standard config, reordering a Map or a Set is no edit, so a merge may drop it, unless it's written by hand or as text.
 - If the ordering ties two keys, such as "Tea" and "tea", they are one key, and `put` keeps the newer spelling. The spelling is part of the contents, so it shows in digests and diffs.
 - `apply` takes its changes in turn, and stops at the first that's wrong. One that doesn't fit fails with `Mismatch`, even if its key is before itself. One that fits and has such a key panics, even if a later one doesn't fit.
 - The entry that settles a conflict has our spelling of its key, or theirs if we removed it.
 - If both sides have the same entry, a merge keeps the copy from the side that changed more keys, or ours in a tie. That only shows in what isn't encoded, such as the order of a Set.
-- The standard config sorts a Map or a Set wherever a value is written as one, even as a type's stand-in. It can't reach one inside a `json.AsText`, so such a type stops the build.
+- Beside a Map or a Set, the standard config writes a list of numbers and a tuple of the same numbers alike. That only shows in what's written by hand or kept by a `bytes.Unknown`.
 - What a `bytes.Unknown` keeps isn't sorted. If it's something that no Stet program writes, such as lists a thousand deep, then the rest of that value isn't sorted either. So a diff may list such a value though only its order has changed.
 - Under the standard config, every NaN is the same key, and 0.0 and -0.0 are two spellings of one. Keys that hold a NaN, as a tuple may, come last, in the order of their bytes.
 - Decoders aren't part of a config, so maps that were loaded with different ones, or never loaded, can be diffed and merged.

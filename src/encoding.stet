@@ -23,6 +23,7 @@ const has_unordered<T: Bytes<Anywhere>>: Bool = needs_sorting(bytes.layout<T, An
 
 // Whether a type holds a Map or a Set. This stops the build if one is out of `sort`'s reach, or if
 // a part of the type isn't written, since digests would then be wrong about which values are equal.
+// A layout doesn't show what's inside a type that's written by hand or as text, so that's trusted.
 fn needs_sorting(layout: Layout) -> Bool fails Refused {
   var is_needed = false
   for written in all_parts(layout) {

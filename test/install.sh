@@ -11,7 +11,7 @@ for number in $(seq "$(grep -c '^```stet' "$package/README.md")"); do
   cat "$folder/printed" >> "$folder/all"
 done
 
-printf '%s\n' 'egg 6' 'tea 5' true 'dropped 3, kept 3' true 'buy tea' 'read 3 of 70 blocks' \
+printf '%s\n' 'egg 6' 'tea 5' true 'dropped 3, kept 3' true '1 change' 'buy tea' 'read 3 of 70 blocks' \
   | diff - "$folder/all"
 
 # Records with a Set and a Map go through the package's own reader, which no example above reaches.

@@ -1,18 +1,8 @@
 // The rare values that README.md lists as limits. Each saves with no error.
-import bytes { Anywhere, Bytes }
-import format
+import bytes { Bytes }
 import json
-import prolly { Config, ProllyMap }
-import ./stores { store_of }
-
-fn reloaded<V: Copy + Owned + Bytes<Anywhere>>(map: ProllyMap<Int, V>) -> ProllyMap<Int, V> {
-  store = store_of(map)
-  prolly.load(map.config, map.digest, digest => store.blocks.get(digest))
-}
-
-fn with_value<V: Copy + Owned + Bytes<Anywhere>>(value: V) -> ProllyMap<Int, V> {
-  ProllyMap.of_pairs(Config.standard(), [(0, value)])
-}
+import prolly { Config }
+import ./stores { ByHand, reloaded, store_of, with_value }
 
 fn nested(levels: Int) -> json.Tree {
   var tree: json.Tree = :null
@@ -29,16 +19,6 @@ test "one JSON tree that's over 100 levels deep keeps its whole version from loa
   store = store_of(map)
   expect store.blocks.size == map.chunks().size and store.has_no_gap()
   expect prolly.load(map.config, map.digest, digest => store.blocks.get(digest)) fails :invalid(_)
-}
-
-type ByHand<T> { inner: T }
-
-ByHand<T: Bytes<Anywhere> + Owned> is Bytes<Anywhere> {
-  fn put_to(self, edit out: bytes.Out, depth: format.Levels) { @inner.put_to(edit out, depth) }
-
-  fn get_from<I: format.Reader of bytes.In>(edit input: I, depth: format.Levels) -> ByHand<T>? {
-    ByHand { inner: try T.get_from(edit input, depth) }
-  }
 }
 
 test "handwritten lists and tuples of numbers don't load together beside a Set" {

@@ -1,4 +1,6 @@
 // A store in memory, and the maps that the tests of saving and loading share.
+import bytes { Anywhere, Bytes }
+import format
 import prolly { Config, Decoders, Digest, ProllyMap, Store }
 import ./model { Pair }
 
@@ -47,12 +49,32 @@ pub fn store_of<K: Copy + Owned, V: Copy + Owned>(map: ProllyMap<K, V>) -> Memor
   store
 }
 
+pub fn reloaded<V: Copy + Owned + Bytes<Anywhere>>(map: ProllyMap<Int, V>) -> ProllyMap<Int, V> {
+  store = store_of(map)
+  prolly.load(map.config, map.digest, digest => store.blocks.get(digest))
+}
+
+pub fn with_value<V: Copy + Owned + Bytes<Anywhere>>(value: V) -> ProllyMap<Int, V> {
+  ProllyMap.of_pairs(Config.standard(), [(0, value)])
+}
+
+// Its layout doesn't say what it's written as.
+pub data ByHand<T> { inner: T }
+
+pub ByHand<T: Bytes<Anywhere> + Owned> is Bytes<Anywhere> {
+  fn put_to(self, edit out: bytes.Out, depth: format.Levels) { @inner.put_to(edit out, depth) }
+
+  fn get_from<I: format.Reader of bytes.In>(edit input: I, depth: format.Levels) -> ByHand<T>? {
+    ByHand { inner: try T.get_from(edit input, depth) }
+  }
+}
+
 // The digests that a block lists, going by the layout in README.md.
 pub fn children_in(block: [u8]) -> List<Digest> {
   if block[0] != 3 { return [] }
-  block[1..].chunks(32).map(bytes => {
+  block[1..].chunks(32).map(part => {
     var digest: Digest = [0; 32]
-    for at, byte in bytes { digest[at] = byte }
+    for at, byte in part { digest[at] = byte }
     digest
   })
 }
@@ -66,7 +88,7 @@ pub type Texts = ProllyMap<Text, Text>
 
 fn is_before(a: Text, b: Text) -> Bool { a < b }
 fn to_utf8(text: Text) -> List<u8> { copy text.bytes }
-fn text_of(bytes: [u8]) -> Text? { bytes.utf8() }
+fn text_of(encoded: [u8]) -> Text? { encoded.utf8() }
 
 pub const from_utf8 = Decoders<Text, Text> { decode_key: text_of, decode_value: text_of }
 pub const as_utf8 = Config<Text, Text> { is_before, encode_key: to_utf8, encode_value: to_utf8 }
