@@ -1,0 +1,16 @@
+#!/bin/sh
+# Tests run as native code, which has far more stack than Wasm or JavaScript.
+. test/helpers/project.sh
+add_package "$package"
+sed 's|^import prolly|import local/prolly|' "$package/test/helpers/deep_blocks.stet" > src/main.stet
+
+status=0
+for flags in '' --js --wasm '--wasm --release'; do
+  output=$(stet run $flags 2>&1) || true
+  if [ "$(echo "$output" | tail -n 1)" != done ]; then
+    echo "with the flags '$flags': $output"
+    status=1
+  fi
+done
+
+exit $status
