@@ -6,6 +6,8 @@ part decoding
 import bytes { Anywhere, Bytes, Tree }
 import format { Declared, Laid, Layout, Written }
 import type_parts { Refused }
+import ./flat { Malformed, Part }
+import ./plans { Plan, is_optional }
 
 pub fn encode<T: Bytes<Anywhere>>(value: T) -> List<u8> {
   encoded = bytes.encode(value)
@@ -20,6 +22,15 @@ pub fn encode<T: Bytes<Anywhere>>(value: T) -> List<u8> {
 }
 
 const has_unordered<T: Bytes<Anywhere>>: Bool = needs_sorting(bytes.layout<T, Anywhere>)
+
+// It's none if a T is written in Stet's format as it is. `encode` refuses a type that contains
+// itself, but `Decoders.standard()` may be given one.
+const plan_for<T: Bytes<Anywhere>>: Plan? = if has_unordered<T>
+    and not format.nests<T, bytes.Format<Anywhere>> {
+  Plan.of(bytes.layout<T, Anywhere>)
+} else {
+  none
+}
 
 // Whether a type holds a Map or a Set. This stops the build if one is out of `sort`'s reach, or if
 // a part of the type isn't written, since digests would then be wrong about which values are equal.
@@ -130,19 +141,6 @@ fn sort_declared(edit tree: Tree, laid: Laid, types: [Declared]) {
 
 fn sort_each(edit trees: [Tree], written: [Written], types: [Declared]) {
   for at in 0..trees.size { sort(edit trees[at], written[at], types) }
-}
-
-fn is_optional(written: Written, types: [Declared]) -> Bool {
-  // allow(may-not-terminate): `bytes.encode` refuses a type that contains itself.
-  match written {
-    :optional(_) => true
-    :boxed(inner) | :frozen(inner) => is_optional(inner, types)
-    :named(at) => match types[at].laid {
-      :wrapper(inner, _, _) | :stand_in(inner, _) => is_optional(inner, types)
-      else => false
-    }
-    else => false
-  }
 }
 
 // Replaces each of a Set's items or a Map's entries with its bytes, and sorts those.

@@ -1,0 +1,66 @@
+// The flat format, in which the standard config writes a value that has a Map or a Set. A value is
+// one part, followed by the values inside it. Each part starts with its kind and says how many
+// values follow, so no two values are written alike.
+
+import bytes { Anywhere, Bytes }
+
+pub data Malformed {}
+
+// These are the cases of a `bytes.Tree`, without what's inside them.
+pub type Part =
+  | absent
+  | int(Int)
+  | large(u64)
+  | f32(F32)
+  | f64(F64)
+  | raw([u8])
+  | list(Size)
+  | record(List<u16>)
+  | case(u16, Size)
+
+// How many values are directly inside it.
+pub fn Part.count(self) -> Size {
+  match self {
+    :list(count) | :case(_, count) => count
+    :record(names) => names.size
+    else => 0
+  }
+}
+
+// Its bytes may be an enemy's.
+pub type Reader { flat: [u8], at: Int = 0 }
+
+pub fn Reader.new(flat: [u8]) -> Reader { Reader { flat } }
+
+pub fn Reader.next(edit self) -> Part {
+  from self
+
+  // A part is a tuple in Stet's format. Its letter comes after the headers of that and of a text.
+  letter = @flat.get(@at + 2) else fail Malformed {}
+  @at += 3
+  match letter {
+    '-' => {
+      _ = @read<Int>()
+      :absent
+    }
+    'i' => :int(@read<Int>())
+    'u' => :large(@read<u64>())
+    'f' => :f32(@read<F32>())
+    'd' => :f64(@read<F64>())
+    'b' => :raw(bytes.try_decode_at<[u8]>(@flat, edit @at) else fail Malformed {})
+    'l' => :list(@read_count())
+    'r' => :record(@read<List<u16>>())
+    'c' => :case(@read<u16>(), @read_count())
+    else => fail Malformed {}
+  }
+}
+
+fn Reader.read<T: Bytes<Anywhere> + Owned>(edit self) -> T {
+  bytes.try_decode_at<T>(@flat, edit @at) else fail Malformed {}
+}
+
+fn Reader.read_count(edit self) -> Size {
+  count = @read<Int>()
+  if count < 0 or count > @flat.size { fail Malformed {} }
+  count
+}

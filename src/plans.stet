@@ -1,0 +1,100 @@
+// What sorting and restoring a value have to know of its type, worked out when the program is
+// built. The bytes alone don't tell a Set from a list, or a list of numbers from a tuple.
+
+import bytes
+import format { Declared, Laid, Layout, Written }
+import ./flat { Part }
+
+pub type Shape =
+  // A single value, or one that a `bytes.Unknown` keeps.
+  | untyped
+  | by_hand
+  | packed
+  | list(Shape)
+  | tuple(List<Shape>)
+
+  // This has a Set's item, or a Map's key and value.
+  | unordered(List<Shape>)
+
+  // A record or a variant, by its position in `Plan.named`.
+  | named(Int)
+
+// `named` has the shape of each field, or those of each case's values, under its name's number.
+pub type Plan { pub readonly root: Shape, named: List<Map<u16, List<Shape>>> }
+
+// The type mustn't contain itself.
+pub fn Plan.of(layout: Layout) -> Plan {
+  Plan {
+    root: shape_of(layout.root, layout.types),
+    named: layout.types.map(type => shapes_by_name(type.laid, layout.types)),
+  }
+}
+
+const untyped: Shape = :untyped
+
+// The shape of the value at this position inside `part`, which starts a value that's a `whole`.
+pub fn Plan.inside(self, whole: Shape, part: Part, at: Size) -> read Shape {
+  from self, whole
+
+  match whole {
+    :list(item) if part is :list(_) => item
+    :tuple(shapes) if part is :list(_) => shapes.get(at) else untyped
+    :named(type) => match part {
+      :record(names) => @named[type].get(names[at])?.first() else untyped
+      :case(name, _) => @named[type].get(name)?.get(at) else untyped
+      else => untyped
+    }
+    else => untyped
+  }
+}
+
+fn shape_of(written: Written, types: [Declared]) -> Shape {
+  // allow(may-not-terminate): the type doesn't contain itself.
+  match written {
+    :set(item) => :unordered([shape_of(item, types)])
+    :map(key, value, _, _) => :unordered([shape_of(key, types), shape_of(value, types)])
+    :list(_, :packed) | :array(_, _, :packed) => :packed
+    :list(item, _) | :slice(item, _) | :array(item, _, _) => :list(shape_of(item, types))
+    :tuple(parts) => :tuple(parts.map(part => shape_of(part, types)))
+
+    // To tell `some(none)` from none, the format puts what it holds in a list.
+    :optional(inner) if is_optional(inner, types) => :tuple([shape_of(inner, types)])
+    :optional(inner) | :boxed(inner) | :frozen(inner) => shape_of(inner, types)
+    :by_hand(_) => :by_hand
+    :named(at) => match types[at].laid {
+      :record(_) | :variant(_) => :named(at)
+      :wrapper(inner, _, _) | :stand_in(inner, _) | :cells(inner, _, _) => shape_of(inner, types)
+      :by_hand => :by_hand
+      else => :untyped
+    }
+    else => :untyped
+  }
+}
+
+fn shapes_by_name(laid: Laid, types: [Declared]) -> Map<u16, List<Shape>> {
+  var shapes = Map<u16, List<Shape>>()
+  match laid {
+    :record(record) => for member in record.members.filter(member => member.role is not :keeps) {
+      shapes[bytes.number_of_name(member.name)] = [shape_of(member.value, types)]
+    }
+    :variant(variant) => for case in variant.cases.filter(case => case.role is not :keeps) {
+      shapes[bytes.number_of_name(case.name)] = case.values.map(value => shape_of(value, types))
+    }
+    else => {}
+  }
+
+  shapes
+}
+
+pub fn is_optional(written: Written, types: [Declared]) -> Bool {
+  // allow(may-not-terminate): the type doesn't contain itself.
+  match written {
+    :optional(_) => true
+    :boxed(inner) | :frozen(inner) => is_optional(inner, types)
+    :named(at) => match types[at].laid {
+      :wrapper(inner, _, _) | :stand_in(inner, _) => is_optional(inner, types)
+      else => false
+    }
+    else => false
+  }
+}
