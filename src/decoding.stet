@@ -8,7 +8,7 @@ pub fn decode<T: Bytes<Anywhere> + Owned>(encoded: [u8]) -> T? {
   plan = plan_for<T> else return bytes.try_decode<T>(encoded)
   var input = flat.Reader.new(encoded)
   root = input.next() catch _ { return none }
-  if root is :raw(unsorted) { return bytes.try_decode<T>(unsorted) }
+  if root is :raw(whole) { return bytes.try_decode<T>(whole) }
 
   for guess in Guess.all {
     var restorer = Restorer { plan, guess }
@@ -52,7 +52,7 @@ fn Restorer.put(edit self, edit input: flat.Reader, shape: plans.Shape) {
   }
 }
 
-// Undoes `in_order`, but for the order.
+// Each member is the bytes of a list, which has an item, or a key and its value.
 fn Restorer.put_members(edit self, edit input: flat.Reader, count: Size, shapes: [plans.Shape]) {
   @put_header(:list, count * shapes.size)
   for _ in 0..count {

@@ -3,38 +3,41 @@
 
 part decoding
 
-import bytes { Anywhere, Bytes, Tree }
-import format { Declared, Laid, Layout, Written }
+import bytes { Anywhere, Bytes }
+import format { Laid, Layout, Written }
 import type_parts { Refused }
 import ./flat { Malformed, Part }
-import ./plans { Plan, is_optional }
+import ./plain
+import ./plans { Plan }
 
 pub fn encode<T: Bytes<Anywhere>>(value: T) -> List<u8> {
   encoded = bytes.encode(value)
-  if not has_unordered<T> { return encoded }
-  layout = bytes.layout<T, Anywhere>
-
-  // A `bytes.Unknown` may keep more than a Tree can hold, though no Stet program writes that. Left
-  // unsorted, such a value may seem to have changed when it hasn't, but never the reverse.
-  var tree = Tree.read(encoded) else return flatten(:raw(encoded))
-  sort(edit tree, layout.root, layout.types)
-  flatten(tree)
+  plan = plan_for<T> else return encoded
+  var input = plain.Reader.new(encoded), out = List<u8>()
+  out.reserve(encoded.size + 64)
+  put_sorted(edit input, plan.root, plan, edit out) catch _ { return unsorted(encoded) }
+  if input.is_at_end() { out } else { unsorted(encoded) }
 }
 
-const has_unordered<T: Bytes<Anywhere>>: Bool = needs_sorting(bytes.layout<T, Anywhere>)
+// A `bytes.Unknown` may keep what `plain.Reader` refuses, though no Stet program writes that. Left
+// unsorted, such a value may seem to have changed when it hasn't, but never the reverse.
+fn unsorted(encoded: [u8]) -> List<u8> {
+  var out = List<u8>()
+  Part.raw(encoded).put(edit out)
+  out
+}
 
 // It's none if a T is written in Stet's format as it is. `encode` refuses a type that contains
 // itself, but `Decoders.standard()` may be given one.
-const plan_for<T: Bytes<Anywhere>>: Plan? = if has_unordered<T>
-    and not format.nests<T, bytes.Format<Anywhere>> {
-  Plan.of(bytes.layout<T, Anywhere>)
-} else {
-  none
+const plan_for<T: Bytes<Anywhere>>: Plan? = {
+  layout = bytes.layout<T, Anywhere>
+  is_sorted = needs_sorting(layout) and not format.nests<T, bytes.Format<Anywhere>>
+  if is_sorted { Plan.of(layout) } else { none }
 }
 
-// Whether a type holds a Map or a Set. This stops the build if one is out of `sort`'s reach, or if
-// a part of the type isn't written, since digests would then be wrong about which values are equal.
-// A layout doesn't show what's inside a type that's written by hand or as text, so that's trusted.
+// Whether a type holds a Map or a Set. This stops the build if one can't be sorted, or if a part of
+// the type isn't written, since digests would then be wrong about which values are equal. A layout
+// doesn't show what's inside a type that's written by hand or as text, so that's trusted.
 fn needs_sorting(layout: Layout) -> Bool fails Refused {
   var is_needed = false
   for written in all_parts(layout) {
@@ -86,94 +89,39 @@ fn all_parts(layout: Layout) -> List<Written> {
   parts
 }
 
-// Sorts each Map and Set in a value. The bytes alone don't tell those from lists, so this follows
-// the value's type, in which `:named` is a position in `types`.
-fn sort(edit tree: Tree, written: Written, types: [Declared]) {
-  // allow(may-not-terminate): `bytes.encode` refuses a type that contains itself.
-  match written {
-    :set(item) => if edit tree is :list(items) {
-      for edit each in items { sort(edit each, item, types) }
-      items = in_order(items.chunks(1).list())
-    }
-    :map(key, value, _, _) => if edit tree is :list(in_turn) {
-      for at in 0..in_turn.size by 2 {
-        sort(edit in_turn[at], key, types)
-        sort(edit in_turn[at + 1], value, types)
-      }
+// Writes a value in the flat format, with each Map and Set sorted. This only recurses as deeply as
+// the type nests.
+fn put_sorted(edit input: plain.Reader, shape: plans.Shape, plan: Plan, edit out: List<u8>) {
+  if shape is :untyped | :by_hand | :packed { return put_as_it_is(edit input, edit out) }
+  part = input.next()
+  if shape is :unordered(shapes) and part is :list(count) {
+    // Each of a Set's items or a Map's entries is replaced with its bytes, and those are sorted.
+    var members = List.filled_by(count / shapes.size, _ => {
+      var member = List<u8>()
+      Part.list(shapes.size).put(edit member)
 
-      in_turn = in_order(in_turn.chunks(2).list())
-    }
-    :list(item, _) | :slice(item, _) | :array(item, _, _) => if edit tree is :list(items) {
-      for edit each in items { sort(edit each, item, types) }
-    }
-    :tuple(parts) => if edit tree is :list(items) { sort_each(edit items, parts, types) }
+      // allow(may-not-terminate): each call is for a type that's inside the last one.
+      for inner in shapes { put_sorted(edit input, inner, plan, edit member) }
+      member
+    })
 
-    // To tell `some(none)` from none, the format puts what it holds in a list.
-    :optional(inner) if is_optional(inner, types) => if edit tree is :list([only]) {
-      sort(edit only, inner, types)
+    members.sort()
+    Part.list(members.size).put(edit out)
+    for member in members { Part.raw(member).put(edit out) }
+  } else {
+    part.put(edit out)
+    for at in 0..part.count() {
+      put_sorted(edit input, plan.inside(shape, part, at), plan, edit out)
     }
-    :optional(inner) | :boxed(inner) | :frozen(inner) => sort(edit tree, inner, types)
-    :named(at) => sort_declared(edit tree, types[at].laid, types)
-    else => {}
   }
 }
 
-// This passes over the fields and cases that a `bytes.Unknown` has kept.
-fn sort_declared(edit tree: Tree, laid: Laid, types: [Declared]) {
-  match laid {
-    :record(record) => if edit tree is :record(fields) {
-      for member in record.members {
-        at = fields.find_where(((name, _)) => name == bytes.number_of_name(member.name))
-          else continue
-        sort(edit fields[at].1, member.value, types)
-      }
-    }
-    :variant(variant) => if edit tree is :case(name, values) {
-      case = variant.cases.first_where(each => bytes.number_of_name(each.name) == name) else return
-
-      // A case that's kept may have the name of the one that keeps it.
-      if case.role is not :keeps { sort_each(edit values, case.values, types) }
-    }
-    :wrapper(inner, _, _) | :stand_in(inner, _) => sort(edit tree, inner, types)
-    else => {}
-  }
-}
-
-fn sort_each(edit trees: [Tree], written: [Written], types: [Declared]) {
-  for at in 0..trees.size { sort(edit trees[at], written[at], types) }
-}
-
-// Replaces each of a Set's items or a Map's entries with its bytes, and sorts those.
-fn in_order(members: [[Tree]]) -> List<Tree> {
-  members.map(member => flatten(:list(copy member))).sorted().map(member => Tree.raw(member))
-}
-
-fn flatten(tree: Tree) -> List<u8> {
-  var out = List<u8>()
-  write(tree, edit out)
-  out
-}
-
-// Each part starts with its kind, and says how long it is, so no two trees are written alike.
-fn write(tree: Tree, edit out: List<u8>) {
-  match tree {
-    :absent => bytes.encode_to(("-", 0), edit out)
-    :int(number) => bytes.encode_to(("i", number), edit out)
-    :large(number) => bytes.encode_to(("u", number), edit out)
-    :f32(number) => bytes.encode_to(("f", number), edit out)
-    :f64(number) => bytes.encode_to(("d", number), edit out)
-    :raw(raw) => bytes.encode_to(("b", raw[..]), edit out)
-    :list(items) => {
-      bytes.encode_to(("l", items.size), edit out)
-      for item in items { write(item, edit out) }
-    }
-    :record(fields) => {
-      bytes.encode_to(("r", fields.map(((name, _)) => name)), edit out)
-      for (_, value) in fields { write(value, edit out) }
-    }
-    :case(name, values) => {
-      bytes.encode_to(("c", name, values.size), edit out)
-      for value in values { write(value, edit out) }
-    }
+fn put_as_it_is(edit input: plain.Reader, edit out: List<u8>) {
+  var values_left = 1
+  while values_left > 0 {
+    // allow(may-not-terminate): each turn reads more of the input.
+    part = input.next()
+    part.put(edit out)
+    values_left += part.count() - 1
   }
 }

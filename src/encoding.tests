@@ -1,7 +1,9 @@
+import bytes { Tree }
 import format
 import json { Json }
 import sorted { SortedMap }
 import time
+import ./tree_model
 
 // With so few items, generated collections are often equal.
 type Few = red | green | blue
@@ -262,6 +264,25 @@ test "a type may have a cache behind a stand-in, or an earlier version that skip
   expect encode(Upgraded { kept: 1 }) != encode(Upgraded { kept: 2 })
 }
 
+// What the encoder writes for a tree that isn't sorted.
+fn flatten(tree: Tree) -> List<u8> {
+  (part, inside): (Part, List<Tree>) = match tree {
+    :absent => (:absent, [])
+    :int(number) => (:int(number), [])
+    :large(number) => (:large(number), [])
+    :f32(number) => (:f32(number), [])
+    :f64(number) => (:f64(number), [])
+    :raw(raw) => (:raw(raw), [])
+    :list(items) => (:list(items.size), items)
+    :record(fields) => (:record(fields.map(field => field.0)), fields.map(field => field.1))
+    :case(name, values) => (:case(name, values.size), values)
+  }
+
+  var out = List<u8>()
+  part.put(edit out)
+  out + inside.flat_map(flatten)
+}
+
 test "different trees are written differently" (a: Tree, b: Tree) {
   pairs: List<Tree> = [
     :list([a, b]),
@@ -305,14 +326,80 @@ test "only a type that's sure to have no float skips the test for a NaN" {
   expect not (may_hold_nan<Text> or may_hold_nan<(Int, List<Text>)> or may_hold_nan<Named>)
 }
 
+fn expect_as_ever<T: Bytes<Anywhere>>(value: T) { expect encode(value) == tree_model.encode(value) }
+
+test "a Set or a Map is written as it always was" (
+  members: List<Few>,
+  steps: List<Few>,
+  small: Small,
+) {
+  expect_as_ever(sample(members, steps))
+  expect_as_ever(small)
+}
+
+// What `put_as_it_is` makes of any bytes, such as those that are kept or written by hand.
+fn expect_read_as_a_tree(ordinary: [u8]) {
+  var input = plain.Reader.new(ordinary), out = List<u8>()
+  put_as_it_is(edit input, edit out) catch _ {
+    expect Tree.read(ordinary) is none
+    return
+  }
+
+  written = if input.is_at_end() { some(out) } else { none }
+  expect written == Tree.read(ordinary).map(tree => tree_model.flatten(tree))
+}
+
+// Each kind of value, with counts that take up the header and more, and the ends of each width.
+fn values_of_each_kind() -> List<List<u8>> {
+  [
+    bytes.encode(
+      (Int.min_value(), u64.max_value(), F32(1.5), 0.0 / 0.0, "tea", Int.of(u64.max_value()))
+    ),
+    bytes.encode(
+      ([256], [65_536], [u64.max_value(), 0], [-1], [-129], [-32_769], [Int.min_value()])
+    ),
+    bytes.encode(([F32(1.5)], [2.5], List<F64>(), List.filled(24, InCase<Int>.empty))),
+    bytes.encode([
+      InField { part: [InField { part: InCase.holding(1, 2) }] },
+      InField { part: [InField { part: InCase<Int>.empty }] },
+    ]),
+    [160, 0],
+  ]
+}
+
+test "bytes are read just as a Tree's are, whatever one byte is changed to" {
+  for ordinary in values_of_each_kind() {
+    for at in 0..ordinary.size {
+      expect_read_as_a_tree(ordinary[..at])
+      for byte in 0..256 {
+        var changed = copy ordinary
+        changed[at] = u8(byte)
+        expect_read_as_a_tree(changed)
+      }
+    }
+  }
+}
+
+test "any bytes are read just as a Tree's are" (ordinary: List<u8>) {
+  expect_read_as_a_tree(ordinary)
+}
+
+test "bytes are too deep just if a Tree's are" {
+  level: List<u8> = each([97], [129, 1, 1], [193, 1, 1], [161, 1, 1, 1])
+  innermost: List<u8> = each([0], [96], [233, 1, 1, 1], [160, 1, 1, 1])
+  expect_read_as_a_tree(List.filled(each(998..=1000), level).join([]) + innermost)
+}
+
 // Tries a value by itself, and beside a Set and inside a Map, where it's written another way.
 fn expect_decodes<T: Bytes<Anywhere> + Owned + Copy>(value: T) {
-  plain = bytes.encode(value)
-  expect decode<T>(encode(value)) is some(alone) and bytes.encode(alone) == plain
+  ordinary = bytes.encode(value)
+  expect_as_ever((value, Set.of([2, 1])))
+  expect_as_ever(Map.of_pairs([(0, value)]))
+  expect decode<T>(encode(value)) is some(alone) and bytes.encode(alone) == ordinary
   expect decode<(T, Set<Int>)>(encode((value, Set.of([2, 1])))) is some((beside, _))
-    and bytes.encode(beside) == plain
+    and bytes.encode(beside) == ordinary
   expect decode<Map<Int, T>>(encode(Map.of_pairs([(0, value)]))) is some(map)
-    and bytes.encode(map[0]) == plain
+    and bytes.encode(map[0]) == ordinary
 }
 
 test "a Set or a Map is decoded wherever it is" (
@@ -418,4 +505,10 @@ test "bytes that claim a great depth or length are refused" {
   expect decode<Carrier>(nested + bytes.encode(("i", 0))) is none
   expect decode<Carrier>(bytes.encode(("l", Int.max_value()))) is none
   expect decode<Carrier>(bytes.encode(("c", 0, Int.max_value()))) is none
+}
+
+data Outline is Bytes { tags: Set<Int>, children: List<Outline> }
+
+test "a type that contains itself is never sorted, so no bytes make its decoder recurse" {
+  expect plan_for<Outline> is none
 }

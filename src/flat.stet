@@ -27,6 +27,20 @@ pub fn Part.count(self) -> Size {
   }
 }
 
+pub fn Part.put(self, edit out: List<u8>) {
+  match self {
+    :absent => bytes.encode_to(("-", 0), edit out)
+    :int(number) => bytes.encode_to(("i", number), edit out)
+    :large(number) => bytes.encode_to(("u", number), edit out)
+    :f32(number) => bytes.encode_to(("f", number), edit out)
+    :f64(number) => bytes.encode_to(("d", number), edit out)
+    :raw(raw) => bytes.encode_to(("b", raw), edit out)
+    :list(count) => bytes.encode_to(("l", Int(count)), edit out)
+    :record(names) => bytes.encode_to(("r", names[..]), edit out)
+    :case(name, count) => bytes.encode_to(("c", name, Int(count)), edit out)
+  }
+}
+
 // Its bytes may be an enemy's.
 pub type Reader { flat: [u8], at: Int = 0 }
 

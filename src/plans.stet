@@ -86,7 +86,7 @@ fn shapes_by_name(laid: Laid, types: [Declared]) -> Map<u16, List<Shape>> {
   shapes
 }
 
-pub fn is_optional(written: Written, types: [Declared]) -> Bool {
+fn is_optional(written: Written, types: [Declared]) -> Bool {
   // allow(may-not-terminate): the type doesn't contain itself.
   match written {
     :optional(_) => true

@@ -7,7 +7,9 @@ sed 's|^import prolly|import local/prolly|' "$package/test/helpers/deep_blocks.s
 status=0
 for flags in '' --js --wasm '--wasm --release'; do
   output=$(stet run $flags 2>&1) || true
-  if [ "$(echo "$output" | tail -n 1)" != done ]; then
+
+  # A release says if a recursion may not fit in another engine's stack, though it did in this one's.
+  if [ "$(echo "$output" | tail -n 1)" != done ] || echo "$output" | grep -q '^stack:'; then
     echo "with the flags '$flags': $output"
     status=1
   fi
