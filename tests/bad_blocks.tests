@@ -1,7 +1,10 @@
 // Whatever a store holds, a load names a block that's at fault, or gives the very map that was
 // asked for.
+import bytes { Bytes }
 import codec
+import cursor
 import prolly { BadBlock, Config, Decoders, Digest }
+import ../src/encoding
 import ./model { Pair, Setup, SmallKey, Step }
 import ./stores { MemoryStore, Texts, as_utf8, children_in, from_utf8, map_a, store_of, texts_of }
 
@@ -57,11 +60,11 @@ fn is_greater(a: Text, b: Text) -> Bool { a > b }
 fn is_at_most(a: Text, b: Text) -> Bool { a <= b }
 fn is_before_in_lower_case(a: Text, b: Text) -> Bool { a.lower_ascii() < b.lower_ascii() }
 
-fn refuse_zero(bytes: [u8]) -> Text? {
-  if bytes == "0" { none } else { bytes.utf8() }
+fn refuse_zero(encoded: [u8]) -> Text? {
+  if encoded == "0" { none } else { encoded.utf8() }
 }
 
-fn trimmed(bytes: [u8]) -> Text? { bytes.trim().utf8() }
+fn trimmed(encoded: [u8]) -> Text? { encoded.trim().utf8() }
 
 test "another ordering, chunk size or decoder finds a version invalid" {
   a = map_a()
@@ -102,6 +105,25 @@ test "a size that's far beyond its block is refused" {
   block = concat([[2], List.filled(each(4..12), u8(255)), [1]])
   expect fault_of(MemoryStore { blocks: Map.of_pairs([(digest, block)]) }, digest)
     == :invalid(digest)
+}
+
+// Even with no pixels, it takes 4 KB of memory, and one byte of a block.
+data Icon is Bytes { pixels: [u8; 4096]? = none }
+
+fn load_undecoded(block: [u8], digest: Digest) {
+  tested claim encoding.decode.calls.size == 0
+
+  _ = prolly.load(Config<Int, List<Icon>>.standard(), digest, _ => block)
+}
+
+test "a million icons that don't match their digest are refused before they take any memory" {
+  var block: List<u8> = [2, 1, 0]
+  header = concat([[96 + 26], u32(1_000_000).le_bytes()[..3]])
+  cursor.put_length_prefixed(edit block, header + List.filled(1_000_000, u8(128)))
+  expect load_undecoded(block, [0; 32]) fails :invalid(_)
+
+  icons = stores.with_value(List.filled(1000, Icon {}))
+  expect stores.reloaded(icons) == icons
 }
 
 // These two add a block that matches its digest, whatever it holds.
