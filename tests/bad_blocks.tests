@@ -148,6 +148,40 @@ fn forge_leaf(edit store: MemoryStore, keys: [Text], config: Config<Text, Text>)
   config.hash(message)
 }
 
+fn unwanted(_: [u8]) -> Text? {
+  panic("a decoder was given bytes that no digest vouches for")
+}
+
+// A value of the user's type may be any number of times as large as its bytes.
+test "no part of a leaf reaches a decoder unless all of it matches the digest" (
+  keys: FewKeys,
+  entries: List<(Text, Text)>,
+  spare: List<u8>,
+) {
+  var store = MemoryStore {}
+  leaf = forge_leaf(edit store, keys.map(key => "{key}"), as_utf8)
+  real = copy store.blocks[leaf]
+  var forged = copy real[..each(1, real.size)]
+  for (key, value) in entries {
+    cursor.put_length_prefixed(edit forged, key)
+    cursor.put_length_prefixed(edit forged, value)
+  }
+
+  forged.extend(each([], spare))
+  if forged == real { return }
+  store.blocks[leaf] = forged
+  root = each(leaf, forge_branch(edit store, [leaf]))
+  decoders = Decoders { decode_key: unwanted, decode_value: unwanted }
+  at_hand = each(none, some(Texts.of_pairs(as_utf8, [("egg", "1")])))
+  expect prolly.load_with(
+    as_utf8,
+    decoders,
+    root,
+    digest => store.blocks.get(digest),
+    at_hand,
+  ) fails :invalid(_)
+}
+
 test "spare levels above a root are invalid, however many" {
   a = map_a()
   var store = store_of(a), top = a.digest
