@@ -16,7 +16,7 @@ None.
 10. Whatever the store holds, a load either fails, or gives a map with the digest that I asked for and the very chunks that building it from its entries would give. Every other rule holds for that map.
 11. A save writes only what the store lacks, and a load that succeeds reads only what the map at hand lacks, once each. Beside another version, each takes about logarithmic time for each key that differs.
 12. If a save stops at any point, earlier versions still load, and a later save of any map leaves that map whole.
-13. On every platform, no bytes make a load panic, hang, or use memory out of proportion to what it has read.
+13. On every platform, no block makes a load panic or hang. One that doesn't match its digest takes memory only in proportion to its size, and one that does may also take what its values need.
 14. I can add the package to a project as README.md says, with no error, and its examples then run as shown.
 15. Removing a range takes out exactly the entries that a scan of it would give, tells me how many, and leaves every other entry as it was.
 16. Removing a range takes expected logarithmic time however many entries go, apart from freeing their memory.

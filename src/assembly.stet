@@ -44,7 +44,15 @@ pub fn Chunk.can_be_root(self) -> Bool {
   @ending() is none and @body is not :branch([], _)
 }
 
-pub fn Chunk.leaf_of(take entries: List<Entry<K, V>>, config: Config<K, V>) -> Chunk<K, V>? {
+pub data EncodedEntry { key: [u8], value: [u8] }
+
+// Returns none unless these are the very bytes of the entries of a leaf that has this digest.
+pub fn Chunk.leaf_of(
+  entries: [EncodedEntry],
+  digest: Digest,
+  config: Config<K, V>,
+  decode: fn(EncodedEntry) -> Entry<K, V>?,
+) -> Chunk<K, V>? {
   claim if result is some(leaf) and is_order(config) { leaf.is_subtree(config) }
 
   // This holds under any ordering at all.
@@ -52,29 +60,40 @@ pub fn Chunk.leaf_of(take entries: List<Entry<K, V>>, config: Config<K, V>) -> C
     every item in leaf.items() { not config.is_before(item.entry().key, item.entry().key) }
   }
 
+  // This comes before any decoding, since a value may take far more memory than its bytes do.
+  digests = entries.map(encoded => some(config.entry_digest(encoded.key, encoded.value)))
+  if hash_digests(:leaf, digests, config) != digest { return none }
+
   var items = List<Item<K, V>>()
   items.reserve(entries.size)
-  for entry in take entries {
+  for at, encoded in entries {
+    invariant items.size == at and every i in 0..at { digests[i] == items[i].digest }
     invariant every item in items { not config.is_before(item.entry().key, item.entry().key) }
     invariant are_fresh(items, config) and every i in 0..items.size - 1 { items[i].rank == 0 }
     invariant if is_order(config) { items_ascend(items, config) }
 
+    entry = try decode(encoded)
+
+    // A decoder may accept other bytes for an entry than those that it's encoded as.
+    if config.encode_key(entry.key) != encoded.key { return none }
+    if config.encode_value(entry.value) != encoded.value { return none }
     if config.is_before(entry.key, entry.key) { return none }
     if items.last() is some(previous) {
       if previous.rank > 0 or not config.is_before(previous.entry().key, entry.key) { return none }
     }
 
-    items.push(Item.new(entry, config))
+    items.push(Item {
+      shared: Frozen.of(entry),
+      rank: config.rank(encoded.key),
+      digest: digests[at] else panic("each entry has been hashed"),
+    })
   }
 
-  var leaf = Chunk<K, V> { level: 0, body: :leaf(Frozen.of(items)) }
+  leaf = Chunk<K, V> { level: 0, entry_count: items.size, body: :leaf(Frozen.of(items)), digest }
   prove if is_order(config) {
     leaf.is_ordered(config) and every key: K { leaf.is_right_at(key, config) }
   }
 
-  spec unhashed = leaf
-  _ = leaf.rehash(config)
-  proof if is_order(config) { rehash_makes_subtree(leaf, unhashed, config) }
   leaf
 }
 

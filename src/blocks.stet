@@ -2,10 +2,10 @@
 // that its digest doesn't cover, such as a level or a cut, so any damage shows in that very block.
 
 import bytes { Anywhere, Bytes }
-import cursor
+import cursor { Cursor }
 import ./config { Config, Digest, Kind }
 import ./encoding
-import ./tree { Chunk, Entry }
+import ./tree { Chunk, EncodedEntry, Entry }
 
 pub fn encode<K: Copy + Owned, V: Copy + Owned>(
   chunk: Chunk<K, V>,
@@ -57,10 +57,12 @@ pub fn decode<K: Copy + Owned, V: Copy + Owned>(
   }
 
   if tag != Kind.leaf.tag { return none }
-  leaf = try Chunk.leaf_of(try entries_in(block[1..], decoders), config)
-
-  // A decoder may accept other bytes for a value than those that the digest covers.
-  if leaf.digest == digest and encode(leaf, config) == block { :leaf(leaf) } else { none }
+  :leaf(try Chunk.leaf_of(try entries_in(block[1..]), digest, config, encoded => {
+    Entry {
+      key: try decoders.decode_key(encoded.key),
+      value: try decoders.decode_value(encoded.value),
+    }
+  }))
 }
 
 fn digests_in(body: [u8]) -> List<Digest>? {
@@ -72,19 +74,24 @@ fn digests_in(body: [u8]) -> List<Digest>? {
   })
 }
 
-fn entries_in<K: Copy + Owned, V: Copy + Owned>(
-  body: [u8],
-  decoders: Decoders<K, V>,
-) -> List<Entry<K, V>>? {
-  var input = cursor.new(body), entries = List<Entry<K, V>>()
+fn entries_in(body: [u8]) -> List<EncodedEntry>? {
+  var input = cursor.new(body), entries = List<EncodedEntry>()
   while not input.is_at_end() {
-    key = input.length_prefixed() catch _ { return none }
-    value = input.length_prefixed() catch _ { return none }
-    entries.push(Entry {
-      key: try decoders.decode_key(key),
-      value: try decoders.decode_value(value),
-    })
+    key = try sized_part(edit input)
+    value = try sized_part(edit input)
+    entries.push(EncodedEntry { key, value })
   }
 
   entries
+}
+
+// No digest covers how a size is written, so only its shortest form is valid. A longer one ends
+// with a zero.
+fn sized_part(edit input: Cursor) -> [u8]? {
+  from input
+
+  before = input.rest
+  part = input.length_prefixed() catch _ { return none }
+  prefix_size = before.size - input.remaining() - part.size
+  if prefix_size > 1 and before[prefix_size - 1] == 0 { none } else { part }
 }

@@ -100,6 +100,13 @@ test "a leaf has only one block, even if a decoder takes others" {
   expect prolly.load_with(as_utf8, decoders, map.digest, _ => block) fails :invalid(_)
 }
 
+test "a size has only its shortest form" {
+  map = Texts.of_pairs(as_utf8, [("egg", "1")])
+  longer = concat([[128 + 3], List.filled(each(0..10), u8(128)), [u8(each(0..128))]])
+  block = concat([[2], longer, "egg", [1], "1"])
+  expect prolly.load_with(as_utf8, from_utf8, map.digest, _ => block) fails :invalid(_)
+}
+
 test "a size that's far beyond its block is refused" {
   digest: Digest = [0; 32]
   block = concat([[2], List.filled(each(4..12), u8(255)), [1]])
