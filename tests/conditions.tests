@@ -64,3 +64,120 @@ test "only a condition that a load's order would break is refused" {
   expect not saves_alone(Route { stops })
   expect saves_alone(FewStops { stops })
 }
+
+// A save goes ahead just if the blocks that it has to write would load.
+fn expect_refused_just_if_lost<V: Copy + Owned + Bytes<Anywhere>>(value: V) {
+  config = Config<Int, V>.standard()
+  unchecked = Config {
+    is_before: config.is_before,
+    encode_key: config.encode_key,
+    encode_value: config.encode_value,
+  }
+
+  map = ProllyMap.of_pairs(unchecked, [(0, value)])
+  store = stores.store_of(map)
+  loaded = some(prolly.load(config, map.digest, digest => store.blocks.get(digest))) catch _ {
+    none
+  }
+
+  expect saves_alone(value) == (loaded is not none)
+}
+
+data Holder<T> { part: T, tags: Set<Int> = Set() }
+Holder<T: Bytes<For>> is Bytes
+
+type Choice<T> = nothing | something(T)
+Choice<T: Bytes<For>> is Bytes
+
+fn try_each_place<T: Copy + Owned + Bytes<Anywhere>>(part: T) {
+  expect_refused_just_if_lost(part)
+  expect_refused_just_if_lost(Holder { part: [some(Box.of(part))].list() })
+  expect_refused_just_if_lost(Map.of_pairs([(0, Choice.something((0, part)))]))
+}
+
+// Each of these has its own way to depend on the order of a Set.
+type Ascending is Bytes = Set<Int> where it.keys().is_sorted()
+data InField is Bytes { items: Set<Int> where it.keys().is_sorted() }
+data Outer is Bytes { inner: Holder<Int> } where inner.tags.keys().is_sorted()
+
+type Claimed { items: Set<Int> }
+  claim @items.keys().first() == @items.keys().min()
+
+Claimed is Bytes
+
+data Checked { items: Set<Int> }
+
+Checked is StandIn {
+  fn stand_in(self) -> Set<Int> { @items }
+
+  fn from_stand_in(take items: Set<Int>) -> Checked? {
+    if items.keys().is_sorted() { Checked { items } } else { none }
+  }
+}
+
+// This one accepts any order, but may then be written as other bytes.
+data Summed { items: Set<Int> }
+
+Summed is StandIn {
+  fn stand_in(self) -> (Set<Int>, Int?) { (@items, @items.keys().first()) }
+  fn from_stand_in(take parts: (Set<Int>, Int?)) -> Summed? { Summed { items: parts.0 } }
+}
+
+type FewNumbers = List<i16> where it.size <= 4
+
+test "whatever depends on an order, and wherever it is, a version that's saved loads" (
+  numbers: FewNumbers,
+) {
+  items = Set.of(numbers.map(number => Int(number)).sorted())
+  match each(0..6) {
+    0 => try_each_place<Ascending>(items)
+    1 => try_each_place(InField { items })
+    2 => try_each_place(Outer { inner: Holder { part: 0, tags: items } })
+    3 => try_each_place(claimed(items))
+    4 => try_each_place(Checked { items })
+    else => try_each_place(Summed { items })
+  }
+}
+
+fn claimed(items: Set<Int>) -> Claimed {
+  if items.keys().first() != items.keys().min() { panic("they're sorted") }
+  Claimed { items }
+}
+
+// Two of these may be written alike, and a Set that has both can't be read.
+data Word { text: Text, is_loud: Bool }
+
+Word is Shown, FromText {
+  fn text(self) -> Text { @text }
+  fn read(text: Str) -> Word? { Word { text, is_loud: false } }
+}
+
+test "a Set's items or a Map's keys that would be read as one are refused" (
+  loud: Bool,
+  text: Text,
+) {
+  words = [Word { text: "", is_loud: false }, Word { text, is_loud: loud }]
+  try_each_place(Set.of(words))
+  expect_refused_just_if_lost(Map.of(words, word => ((0, word), 0)))
+}
+
+// As a key, this is ordered by the order in which its stand-in is read.
+data Steps is Ordered { steps: List<Int> }
+
+Steps is StandIn {
+  fn stand_in(self) -> Set<Int> { Set.of(@steps) }
+  fn from_stand_in(take steps: Set<Int>) -> Steps? { Steps { steps: steps.keys() } }
+}
+
+test "each key of a version that's saved is found once it's loaded" (lists: List<FewNumbers>) {
+  keys = lists.map(numbers => Steps { steps: numbers.map(number => Int(number)) })
+  config = Config { ..Config<Steps, Int>.standard(), chunk_size: 2 }
+  map = ProllyMap.of_pairs(config, keys.map(key => (key, 0)))
+  var store = MemoryStore {}
+  if saves(map, edit store) {
+    loaded = prolly.load(config, map.digest, digest => store.blocks.get(digest))
+    expect keys.all(key => loaded.has(key))
+  } else {
+    expect keys.any(key => key.steps.size > 1)
+  }
+}
