@@ -12,7 +12,7 @@ None.
 6. A merge loses nobody's edit: it keeps what only one side changed, and asks me about each key that the two changed differently.
 7. An edit takes logarithmic time, and a diff about that for each change in its range, however large the map is. A scan pays only for its range, and a merge only for the keys that differ between the closest two of its three maps.
 8. No map ever holds a key that its ordering puts before itself, and no strict ordering is ever refused.
-9. What I save, I get back: with the same config, a load gives the same entries, chunks and digest, in this process or another, and with any later version of the package. The only exceptions are the rare types that README.md lists as limits.
+9. What I save, I get back: with the same config, a load gives the same entries, chunks and digest, in this process or another, and with any later version of the package. The only exceptions are the rare types that README.md lists as limits, and a condition on a Map's or a Set's order is never one: a save refuses what that would lose.
 10. Whatever the store holds, a load either fails, or gives a map with the digest that I asked for and the very chunks that building it from its entries would give. Every other rule holds for that map.
 11. A save writes only what the store lacks, and a load that succeeds reads only what the map at hand lacks, once each. Beside another version, each takes about logarithmic time for each key that differs.
 12. If a save stops at any point, earlier versions still load, and a later save of any map leaves that map whole.
@@ -33,6 +33,9 @@ Rules 5, 6, 9 and 12 need a collision-resistant hash, rules 7 and 16 a well-spre
 - What a `bytes.Unknown` keeps isn't sorted. If it's something that no Stet program writes, such as lists a thousand deep, then the rest of that value isn't sorted either. So a diff may list such a value though only its order has changed.
 - Under the standard config, every NaN is the same key, and 0.0 and -0.0 are two spellings of one. Keys that hold a NaN, as a tuple may, come last, in the order of their bytes.
 - Decoders aren't part of a config, so maps that were loaded with different ones, or never loaded, can be diffed and merged.
+- A save only checks the leaves that it writes. A refused one names the first such entry's key, and may have written other chunks, but not the root.
+- A save that reads a key back also refuses it if the ordering doesn't tie it with the original.
+- A config's `save_check` doesn't count when two configs are compared.
 - A chunk has just one valid block. An entry is invalid unless what the decoders make of it is encoded as the same bytes again.
 - A load doesn't panic on a key that's before itself. It fails, and calls that leaf invalid.
 - A load of a forged tree may read a chunk that's at hand, if it then fails. A load that succeeds never does, and nor does one of a version that was really saved, even if its blocks are damaged.

@@ -16,6 +16,8 @@ import ./src/tree { Chunk, Item }
 import ./src/walk
 import ./src/ranges
 
+pub type SaveCheck<K, V> = configs.SaveCheck<K, V>
+
 pub type Config<K, V> = configs.Config<K, V>
 pub type ChunkSize = configs.ChunkSize
 pub type Digest = configs.Digest
@@ -577,10 +579,20 @@ pub fn merge<K: Copy + Owned, V: Copy + Owned, E>(
   merged
 }
 
+// A load couldn't read back the entry that has this key.
+pub data Unloadable<K: Owned> { key: K }
+
+Unloadable<K: Owned> is Shown {
+  fn text(self) -> LogLine {
+    "an entry can't be saved, since it wouldn't load: a load reorders each Map and Set, and its type's own condition or reading code then refuses it, or reads something else"
+  }
+}
+
 // Writes the chunks that the store lacks, each as a block under its digest. The map's digest then
 // names this version. If a call on the store fails, so does the save, and it's safe to try again.
+// It also fails, before it writes the root, if it finds an entry that a load couldn't read back.
 pub fn ProllyMap.save<K: Copy + Owned, V: Copy + Owned, S: Store>(self, edit store: S)
-    fails S.Failure {
+    fails Unloadable<K> | S.Failure {
   var written = Set<Digest>()
   saving.save(@root, @config, edit store, edit written)
 }

@@ -3,6 +3,7 @@
 
 import bytes { Anywhere, Bytes }
 import cursor { Cursor }
+import ../prolly { Unloadable }
 import ./config { Config, Digest, Kind }
 import ./encoding
 import ./tree { Chunk, EncodedEntry, Entry }
@@ -10,14 +11,17 @@ import ./tree { Chunk, EncodedEntry, Entry }
 pub fn encode<K: Copy + Owned, V: Copy + Owned>(
   chunk: Chunk<K, V>,
   config: Config<K, V>,
-) -> List<u8> {
+) -> List<u8> fails Unloadable<K> {
   var block = List<u8>()
   match chunk.body {
     :leaf(items) => {
       block.push(Kind.leaf.tag)
       for item in items {
-        cursor.put_length_prefixed(edit block, config.encode_key(item.entry().key))
-        cursor.put_length_prefixed(edit block, config.encode_value(item.entry().value))
+        entry = item.entry()
+        (key, value) = (config.encode_key(entry.key), config.encode_value(entry.value))
+        if not config.will_load(entry.key, key, value) { fail Unloadable { key: entry.key } }
+        cursor.put_length_prefixed(edit block, key)
+        cursor.put_length_prefixed(edit block, value)
       }
     }
     :branch(_, children) => {

@@ -26,12 +26,63 @@ pub data Config<K, V> {
 
   // The average number of entries in a leaf, and of children in a branch.
   chunk_size: ChunkSize = default_chunk_size,
+
+  // `Config.standard()` sets this. Leave it out, or as it is.
+  save_check: SaveCheck<K, V> = SaveCheck {},
+}
+
+// What a save tests of an entry, given its key and the bytes of its key and value. It goes with the
+// config since a save doesn't ask that a map's types are Bytes.
+pub type SaveCheck<K, V> { will_load: (fn(Config<K, V>, K, [u8], [u8]) -> Bool)? = none }
+
+// It has no say in a map's tree, so it doesn't keep two maps from being diffed or merged.
+SaveCheck<K, V> is Equal {
+  fn equals(self, _other: Self) -> Bool { true }
+}
+
+internal fn Config.will_load(self, key: K, key_bytes: [u8], value_bytes: [u8]) -> Bool {
+  will_load = @save_check.will_load else return true
+  will_load(self, key, key_bytes, value_bytes)
 }
 
 // Orders keys by `<`, with any that hold a NaN last. It hashes Stet's binary format with SHA-256,
 // after sorting each Map and Set.
 pub fn Config.standard<K: Ordered + Bytes<Anywhere>, V: Bytes<Anywhere>>() -> Config<K, V> {
-  Config { is_before: is_less, encode_key: encoding.encode, encode_value: encoding.encode }
+  var config = Config<K, V> {
+    is_before: is_less,
+    encode_key: encoding.encode,
+    encode_value: encoding.encode,
+  }
+
+  if encoding.needs_rereading<K> or encoding.needs_rereading<V> {
+    config.save_check = SaveCheck { will_load: some(is_read_back) }
+  }
+
+  config
+}
+
+// The config may have been given other encoders since it was made, and those are trusted.
+fn is_read_back<K: Ordered + Bytes<Anywhere>, V: Bytes<Anywhere>>(
+  config: Config<K, V>,
+  key: K,
+  key_bytes: [u8],
+  value_bytes: [u8],
+) -> Bool {
+  standard = Config<K, V>.standard()
+  if encoding.needs_rereading<K> and config.encode_key == standard.encode_key {
+    // A key also has to keep its place among the others.
+    is_kept = encoding.is_read_back<K>(key_bytes, loaded => {
+      not config.is_before(loaded, key) and not config.is_before(key, loaded)
+    })
+
+    if not is_kept { return false }
+  }
+
+  if encoding.needs_rereading<V> and config.encode_value == standard.encode_value {
+    return encoding.is_read_back<V>(value_bytes, _ => true)
+  }
+
+  true
 }
 
 // `<` would tie a NaN with every number, and so make them all one key. A key that holds a NaN, even

@@ -5,16 +5,21 @@ part of encoding
 
 // This may also accept bytes that `encode` wouldn't write.
 pub fn decode<T: Bytes<Anywhere> + Owned>(encoded: [u8]) -> T? {
-  plan = plan_for<T> else return bytes.try_decode<T>(encoded)
+  read_restored<T, T>(encoded, restored => bytes.try_decode<T>(restored))
+}
+
+// Gives `read` a T's bytes in Stet's format. It returns none to refuse them.
+fn read_restored<T: Bytes<Anywhere>, R: Owned>(encoded: [u8], read: fn([u8]) -> R?) -> R? {
+  plan = plan_for<T> else return read(encoded)
   var input = flat.Reader.new(encoded)
   root = input.next() catch _ { return none }
-  if root is :raw(whole) { return bytes.try_decode<T>(whole) }
+  if root is :raw(whole) { return read(whole) }
 
   for guess in Guess.all {
     var restorer = Restorer { plan, guess }
     input = flat.Reader.new(encoded)
     restorer.put(edit input, plan.root) catch _ { return none }
-    value = bytes.try_decode<T>(restorer.out)
+    value = read(restorer.out)
     if value is not none or not restorer.has_guessed { return value }
   }
 

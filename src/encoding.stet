@@ -1,10 +1,10 @@
 // The standard config's encoding. It's Stet's binary format, except that the format writes a Map or
 // a Set in the order that it was filled, and a digest mustn't depend on that.
 
-part decoding
+part decoding, rereading
 
 import bytes { Anywhere, Bytes }
-import format { Laid, Layout, Written }
+import format { Declared, Laid, Layout, Written }
 import type_parts { Refused }
 import ./flat { Malformed, Part }
 import ./plain
@@ -40,8 +40,8 @@ const plan_for<T: Bytes<Anywhere>>: Plan? = {
 // doesn't show what's inside a type that's written by hand or as text, so that's trusted.
 fn needs_sorting(layout: Layout) -> Bool fails Refused {
   var is_needed = false
-  for written in all_parts(layout) {
-    if written is :set(_) | :map(_, _, _, _) { is_needed = true }
+  for written in all_parts(layout.root, layout.types) {
+    if is_unordered(written) { is_needed = true }
     if written is :named(at) and unwritten_part(layout.types[at].laid) is some(name) {
       fail Refused {
         message: "Config.standard() can't see `{name}` in {layout.types[at].full_name}, which isn't written, so diffs and merges would miss changes to it. Write a Config with an encoder of your own, or if it's only a cache, give the type a StandIn.",
@@ -59,6 +59,8 @@ fn needs_sorting(layout: Layout) -> Bool fails Refused {
   is_needed
 }
 
+fn is_unordered(written: Written) -> Bool { written is :set(_) | :map(_, _, _, _) }
+
 // The name of a field that's skipped, or of a field or a case that's another format's Unknown.
 fn unwritten_part(laid: Laid) -> Text? {
   match laid {
@@ -74,14 +76,16 @@ pub const may_hold_nan<T: Bytes<Anywhere>>: Bool = may_hold_float(bytes.layout<T
 // A type that's written as something else may have a float among its own fields.
 fn may_hold_float(layout: Layout) -> Bool {
   hides_fields = layout.types.any(type => type.laid is not :record(_) | :wrapper(_, _, _))
-  hides_fields or all_parts(layout).any(part => part is :float | :f32 | :by_hand(_) | :json_text(_))
+  hides_fields
+    or all_parts(layout.root, layout.types)
+      .any(part => part is :float | :f32 | :by_hand(_) | :json_text(_))
 }
 
 // Everything that's written for a type, at any depth. That leaves out its earlier versions.
-fn all_parts(layout: Layout) -> List<Written> {
-  var parts: List<Written> = [layout.root], seen = Set<Int>(), done = 0
+fn all_parts(root: Written, types: [Declared]) -> List<Written> {
+  var parts: List<Written> = [root], seen = Set<Int>(), done = 0
   while done < parts.size {
-    if parts[done] is :named(at) and seen.add(at) { parts.append(layout.types[at].laid.parts()) }
+    if parts[done] is :named(at) and seen.add(at) { parts.append(types[at].laid.parts()) }
     parts.append(parts[done].parts())
     done += 1
   }

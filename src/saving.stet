@@ -1,5 +1,6 @@
 // Writes the chunks of a tree that a store lacks.
 
+import ../prolly { Unloadable }
 import ./blocks
 import ./config { Config, Digest }
 import ./tree { Chunk }
@@ -19,7 +20,7 @@ pub fn save<K: Copy + Owned, V: Copy + Owned, S: Store>(
   config: Config<K, V>,
   edit store: S,
   edit written: Set<Digest>,
-) fails S.Failure {
+) fails Unloadable<K> | S.Failure {
   digest = chunk.hashed()
   if store.has(digest) { return }
 

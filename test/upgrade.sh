@@ -13,5 +13,28 @@ add_package "$folder/earlier"
 use_example 1
 printf '%s\n' 'egg 6' 'tea 5' true | expect_output
 
+# This program never saves or loads, so an upgrade mustn't change what Stet has recorded of it.
+cat > "$folder/unsaved.stet" <<'END'
+import bytes { Bytes }
+import local/prolly { Config, ProllyMap }
+
+data Series is Bytes { points: Map<Int, Text> } where points.keys().is_sorted()
+
+fn main() {
+  series = Series { points: Map.of_pairs([(511, "a"), (512, "b")]) }
+  Console.print("{ProllyMap<Int, Series>.of_pairs(Config.standard(), [(0, series)]).size}")
+}
+END
+
+cp "$folder/unsaved.stet" src/main.stet
+stet accept > /dev/null 2>&1
+ls -R saved > "$folder/recorded"
+
 add_package "$package"
+stet accept > /dev/null 2>&1
+ls -R saved | diff "$folder/recorded" -
+echo 1 | expect_output
+
+rm -r saved
+use_example 1
 printf '%s\n' 'egg 6' 'tea 5' true | expect_output

@@ -1,7 +1,9 @@
 // A load reorders each Map and Set. So a save has to refuse what wouldn't be read back then.
 import bytes { Anywhere, Bytes }
 import codec
-import prolly { Config, ProllyMap }
+import prolly { Config, ProllyMap, Unloadable }
+import time
+import ../src/encoding
 import ./stores { MemoryStore, with_value }
 
 data Series is Bytes { points: Map<Int, Text> } where points.keys().is_sorted()
@@ -22,7 +24,8 @@ fn saves<K: Copy + Owned + Bytes<Anywhere>, V: Copy + Owned + Bytes<Anywhere>>(
   map: ProllyMap<K, V>,
   edit store: MemoryStore,
 ) -> Bool {
-  map.save(edit store) catch _ {
+  map.save(edit store) catch Unloadable(refusal) {
+    expect map.has(refusal.key)
     expect not store.blocks.has(map.digest) and store.has_no_gap()
     return false
   }
@@ -49,6 +52,7 @@ test "a series that wouldn't load is refused, and the other versions are unharme
   map.put(500, series(20261231, 20270101))
   expect map.get(500) == series(20261231, 20270101)
   expect not saves(map, edit store) and not saves(map, edit store)
+  expect map.save(edit store) fails Unloadable { key: 500 }
   expect_loads(first, store)
 
   map.remove(500)
@@ -129,12 +133,13 @@ test "whatever depends on an order, and wherever it is, a version that's saved l
   numbers: FewNumbers,
 ) {
   items = Set.of(numbers.map(number => Int(number)).sorted())
-  match each(0..6) {
+  match each(0..7) {
     0 => try_each_place<Ascending>(items)
     1 => try_each_place(InField { items })
     2 => try_each_place(Outer { inner: Holder { part: 0, tags: items } })
     3 => try_each_place(claimed(items))
     4 => try_each_place(Checked { items })
+    5 => try_each_place(Versioned { items })
     else => try_each_place(Summed { items })
   }
 }
@@ -142,6 +147,15 @@ test "whatever depends on an order, and wherever it is, a version that's saved l
 fn claimed(items: Set<Int>) -> Claimed {
   if items.keys().first() != items.keys().min() { panic("they're sorted") }
   Claimed { items }
+}
+
+data Earlier { count: Int }
+data Versioned { items: Set<Int> } where items.keys().is_sorted()
+
+Versioned is Bytes {
+  is_saved = true
+  version = 2
+  fn upgrade(take earlier: Earlier) -> Versioned { Versioned { items: Set.of([earlier.count]) } }
 }
 
 // Two of these may be written alike, and a Set that has both can't be read.
@@ -172,7 +186,9 @@ Steps is StandIn {
 test "each key of a version that's saved is found once it's loaded" (lists: List<FewNumbers>) {
   keys = lists.map(numbers => Steps { steps: numbers.map(number => Int(number)) })
   config = Config { ..Config<Steps, Int>.standard(), chunk_size: 2 }
-  map = ProllyMap.of_pairs(config, keys.map(key => (key, 0)))
+
+  // A save only checks what it writes, so each entry has to have bytes of its own.
+  map = ProllyMap.of_pairs(config, List.filled_by(keys.size, at => (keys[at], Int(at))))
   var store = MemoryStore {}
   if saves(map, edit store) {
     loaded = prolly.load(config, map.digest, digest => store.blocks.get(digest))
@@ -180,4 +196,41 @@ test "each key of a version that's saved is found once it's loaded" (lists: List
   } else {
     expect keys.any(key => key.steps.size > 1)
   }
+}
+
+test "a refusal says why" {
+  expect "{Unloadable { key: 500 }}".contains("a load reorders each Map and Set")
+}
+
+fn in_own_order(value: Series) -> List<u8> { bytes.encode(value) }
+
+test "an encoder of the user's own isn't checked, and the check is no part of a config" {
+  standard = Config<Int, Series>.standard()
+  own = Config { ..standard, encode_value: in_own_order }
+  var store = MemoryStore {}
+  expect store.add(ProllyMap.of_pairs(own, [(0, series(-1, 1))])) > 0
+  expect own
+    == Config { is_before: own.is_before, encode_key: own.encode_key, encode_value: in_own_order }
+  expect own != standard
+}
+
+data Labeled is Bytes { label: Literal, tags: Set<Int> } where tags.size < 10
+
+test "a type that can only be written still builds and saves" {
+  expect stores.store_of(with_value(Labeled { label: "tea", tags: Set.of([1]) })).writes > 0
+}
+
+fn save_unread<V: Copy + Owned + Bytes<Anywhere>>(value: V) {
+  tested claim encoding.is_read_back.calls.size == 0
+
+  _ = stores.store_of(with_value(value))
+}
+
+data Counted is Bytes { count: Int } where count >= 0
+
+test "a save reads nothing back unless a type's own code is given a Set, or reads its items" {
+  save_unread(Counted { count: 1 })
+  save_unread(Holder { part: Counted { count: 1 }, tags: Set.of([1]) })
+  save_unread(Holder { part: Word { text: "tea", is_loud: true } })
+  save_unread(Set<time.Date>())
 }
