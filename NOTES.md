@@ -1,7 +1,7 @@
 # Notes
 
 ## Open questions
-None.
+- Should an older type also refuse to load a list of numbers that it keeps? A block can't tell that from a tuple, so refusing would also stop the times, ids and pairs that come through whole today. For now it loads, as README.md's limits say, and it's the newer build's read of the passed-on bytes that fails. So it's never other data, but the error comes after the load.
 
 ## Rules that must always hold
 1. Two maps with the same entries and settings have the same chunks and root digest, however they were edited.
@@ -20,6 +20,7 @@ None.
 14. I can add the package to a project as README.md says, with no error, and its examples then run as shown.
 15. Removing a range takes out exactly the entries that a scan of it would give, tells me how many, and leaves every other entry as it was.
 16. Removing a range takes expected logarithmic time however many entries go, apart from freeing their memory.
+17. Fields that an older type keeps without knowing them never come back as other data with no error.
 
 Rules 5, 6, 9 and 12 need a collision-resistant hash, rules 7 and 16 a well-spread one, and rule 11 both. All but rules 8 and 14 need an ordering and encoders that keep the rules in README.md. A type that has a stand-in, or is written by hand or as its text, is trusted to keep the encoders' rule.
 

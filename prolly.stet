@@ -8,6 +8,7 @@ import bytes { Anywhere, Bytes }
 import ./src/blocks
 import ./src/config as configs
 import ./src/diffs
+import ./src/encoding
 import ./src/loading
 import ./src/merges
 import ./src/ranges
@@ -31,6 +32,7 @@ pub type Diff<K: Copy + Owned, V: Copy + Owned> = diffs.Diff<K, V>
 pub type Conflict<K: Copy + Owned, V: Copy + Owned> = merges.Conflict<K, V>
 pub type Decoders<K, V> = blocks.Decoders<K, V>
 pub type BadBlock = loading.BadBlock
+pub type Obstacle = encoding.Obstacle
 pub trait Store = saving.Store
 
 // Copying a map takes constant time, and the copies share every chunk that neither has changed.
@@ -580,11 +582,14 @@ pub fn merge<K: Copy + Owned, V: Copy + Owned, E>(
 }
 
 // A load couldn't read back the entry that has this key.
-pub data Unloadable<K: Owned> { key: K }
+pub data Unloadable<K: Owned> { key: K, obstacle: Obstacle }
 
 Unloadable<K: Owned> is Shown {
   fn text(self) -> LogLine {
-    "an entry can't be saved, since it wouldn't load: a load reorders each Map and Set, and its type's own condition or reading code then refuses it, or reads something else"
+    match @obstacle {
+      :own_code => "an entry wouldn't load, so it can't be saved: a load reorders each Map and Set, and its type's own condition or reading code then refuses it, or reads something else"
+      :kept_lookalike => "an entry wouldn't load, so it can't be saved: a `bytes.Unknown` in it keeps a list that a load couldn't tell from a sorted Map or Set"
+    }
   }
 }
 

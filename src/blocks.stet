@@ -18,8 +18,10 @@ pub fn encode<K: Copy + Owned, V: Copy + Owned>(
       block.push(Kind.leaf.tag)
       for item in items {
         entry = item.entry()
-        (key, value) = (config.encode_key(entry.key), config.encode_value(entry.value))
-        if not config.will_load(entry.key, key, value) { fail Unloadable { key: entry.key } }
+        (key, value) = config.encode_to_save(entry.key, entry.value) catch obstacle {
+          fail Unloadable { key: entry.key, obstacle }
+        }
+
         cursor.put_length_prefixed(edit block, key)
         cursor.put_length_prefixed(edit block, value)
       }

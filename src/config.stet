@@ -3,7 +3,7 @@
 import bytes { Anywhere, Bytes }
 import sha256
 import splitmix
-import ./encoding
+import ./encoding { Obstacle }
 
 pub type Digest = [u8; 32]
 
@@ -31,18 +31,21 @@ pub data Config<K, V> {
   save_check: SaveCheck<K, V> = SaveCheck {},
 }
 
-// What a save tests of an entry, given its key and the bytes of its key and value. It goes with the
+// How a save encodes an entry, if it has to test that a load would read it back. This goes with the
 // config since a save doesn't ask that a map's types are Bytes.
-pub type SaveCheck<K, V> { will_load: (fn(Config<K, V>, K, [u8], [u8]) -> Bool)? = none }
+pub type SaveCheck<K, V> {
+  encode: (fn(Config<K, V>, K, V) -> (List<u8>, List<u8>) fails Obstacle)? = none,
+}
 
 // It has no say in a map's tree, so it doesn't keep two maps from being diffed or merged.
 SaveCheck<K, V> is Equal {
   fn equals(self, _other: Self) -> Bool { true }
 }
 
-internal fn Config.will_load(self, key: K, key_bytes: [u8], value_bytes: [u8]) -> Bool {
-  will_load = @save_check.will_load else return true
-  will_load(self, key, key_bytes, value_bytes)
+// Returns the bytes of a key and of its value, as the encoders give them.
+internal fn Config.encode_to_save(self, key: K, value: V) -> (List<u8>, List<u8>) fails Obstacle {
+  encode = @save_check.encode else return (@encode_key(key), @encode_value(value))
+  encode(self, key, value)
 }
 
 // Orders keys by `<`, with any that hold a NaN last. It hashes Stet's binary format with SHA-256,
@@ -54,35 +57,32 @@ pub fn Config.standard<K: Ordered + Bytes<Anywhere>, V: Bytes<Anywhere>>() -> Co
     encode_value: encoding.encode,
   }
 
-  if encoding.needs_rereading<K> or encoding.needs_rereading<V> {
-    config.save_check = SaveCheck { will_load: some(is_read_back) }
+  if encoding.may_have_obstacle<K> or encoding.may_have_obstacle<V> {
+    config.save_check = SaveCheck { encode: some(encode_checked) }
   }
 
   config
 }
 
 // The config may have been given other encoders since it was made, and those are trusted.
-fn is_read_back<K: Ordered + Bytes<Anywhere>, V: Bytes<Anywhere>>(
+fn encode_checked<K: Bytes<Anywhere>, V: Bytes<Anywhere>>(
   config: Config<K, V>,
   key: K,
-  key_bytes: [u8],
-  value_bytes: [u8],
-) -> Bool {
-  standard = Config<K, V>.standard()
-  if encoding.needs_rereading<K> and config.encode_key == standard.encode_key {
+  value: V,
+) -> (List<u8>, List<u8>) fails Obstacle {
+  standard_key: fn(K) -> List<u8> = encoding.encode
+  standard_value: fn(V) -> List<u8> = encoding.encode
+  key_bytes = if config.encode_key == standard_key {
     // A key also has to keep its place among the others.
-    is_kept = encoding.is_read_back<K>(key_bytes, loaded => {
+    encoding.encode_to_save(key, loaded => {
       not config.is_before(loaded, key) and not config.is_before(key, loaded)
     })
-
-    if not is_kept { return false }
+  } else {
+    config.encode_key(key)
   }
 
-  if encoding.needs_rereading<V> and config.encode_value == standard.encode_value {
-    return encoding.is_read_back<V>(value_bytes, _ => true)
-  }
-
-  true
+  if config.encode_value != standard_value { return (key_bytes, config.encode_value(value)) }
+  (key_bytes, encoding.encode_to_save(value, _ => true))
 }
 
 // `<` would tie a NaN with every number, and so make them all one key. A key that holds a NaN, even

@@ -13,10 +13,15 @@ import ./plans { Plan }
 pub fn encode<T: Bytes<Anywhere>>(value: T) -> List<u8> {
   encoded = bytes.encode(value)
   plan = plan_for<T> else return encoded
-  var input = plain.Reader.new(encoded), out = List<u8>()
-  out.reserve(encoded.size + 64)
-  put_sorted(edit input, plan.root, plan, edit out) catch _ { return unsorted(encoded) }
-  if input.is_at_end() { out } else { unsorted(encoded) }
+  var input = plain.Reader.new(encoded)
+  sorted(edit input, plan)
+}
+
+fn sorted(edit input: plain.Reader, plan: Plan) -> List<u8> {
+  var out = List<u8>()
+  out.reserve(input.plain.size + 64)
+  put_sorted(edit input, plan.root, plan, edit out) catch _ { return unsorted(input.plain) }
+  if input.is_at_end() { out } else { unsorted(input.plain) }
 }
 
 // A `bytes.Unknown` may keep what `plain.Reader` refuses, though no Stet program writes that. Left

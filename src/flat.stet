@@ -6,6 +6,9 @@ import bytes { Anywhere, Bytes }
 
 pub data Malformed {}
 
+// The headers of a pair and of a text, and then a list's letter.
+pub const list_start: Str = "bAl"
+
 // These are the cases of a `bytes.Tree`, without what's inside them.
 pub type Part =
   | absent
@@ -46,11 +49,15 @@ pub type Reader { flat: [u8], at: Int = 0 }
 
 pub fn Reader.new(flat: [u8]) -> Reader { Reader { flat } }
 
+pub fn Reader.is_at_end(self) -> Bool { @at == @flat.size }
+
 pub fn Reader.next(edit self) -> Part {
   from self
 
   // A part is a tuple in Stet's format. Its letter comes after the headers of that and of a text.
   letter = @flat.get(@at + 2) else fail Malformed {}
+  tuple_header: u8 = if letter == 'c' { 96 + 3 } else { 96 + 2 }
+  if @flat[@at] != tuple_header or @flat[@at + 1] != 64 + 1 { fail Malformed {} }
   @at += 3
   match letter {
     '-' => {

@@ -16,7 +16,10 @@ type Items = values | rows(names: [u8]) | packed(kind: u8)
 
 // Gives the parts of one value, and mustn't be asked for more.
 pub type Reader {
-  plain: [u8],
+  pub readonly plain: [u8],
+
+  // Whether it has read a text or some bytes that start as a flat list does.
+  pub readonly has_seen_flat_list: Bool = false,
   at: Int = 0,
   pending: Pending = Pending { count: 1, level: 0 },
   outer: List<Pending> = [],
@@ -47,7 +50,11 @@ fn Reader.read_value(edit self) -> Part {
   match kind {
     0..=31 => natural(@read<u64>())
     32..=63 => :int(@read<Int>())
-    64..=95 => :raw(bytes.try_decode_at<[u8]>(@plain, edit @at) else fail Malformed {})
+    64..=95 => {
+      raw = bytes.try_decode_at<[u8]>(@plain, edit @at) else fail Malformed {}
+      if raw.starts_with(flat.list_start) { @has_seen_flat_list = true }
+      :raw(raw)
+    }
     96..=127 => :list(@open(@read_count(), level))
     128..=159 => @open_record(@read_bytes(2 * @read_count()), level)
     160..=191 => {

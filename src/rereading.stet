@@ -3,9 +3,36 @@
 
 part of encoding
 
-// Whether a value has to be read back before it's saved. Other types aren't slowed.
-pub const needs_rereading<T: Bytes<Anywhere>>: Bool =
-  has_code_near_unordered(bytes.layout<T, Anywhere>)
+// Why a load wouldn't give a value back.
+pub type Obstacle = own_code | kept_lookalike
+
+pub const may_have_obstacle<T: Bytes<Anywhere>>: Bool =
+  needs_rereading<T> or keeps_beside_unordered<T>
+
+// Gives what `encode` does, if a load would accept that and read from it a value that `is_alike`.
+pub fn encode_to_save<T: Bytes<Anywhere>>(value: T, is_alike: fn(T) -> Bool) -> List<u8>
+    fails Obstacle {
+  ordinary = bytes.encode(value)
+  plan = plan_for<T> else return ordinary
+  var input = plain.Reader.new(ordinary)
+  encoded = sorted(edit input, plan)
+
+  // Each member is a flat list, and a list of members is all that restoring could refuse here.
+  if input.has_seen_flat_list and read_restored<T, ()>(encoded, _ => ()) is none {
+    fail :kept_lookalike
+  }
+
+  if needs_rereading<T> and not is_read_back<T>(encoded, is_alike) { fail :own_code }
+  encoded
+}
+
+const keeps_beside_unordered<T: Bytes<Anywhere>>: Bool = {
+  layout = bytes.layout<T, Anywhere>
+  plan_for<T> is not none and all_parts(layout.root, layout.types).any(part => part is :unknown)
+}
+
+// Reading a value back takes about as long as loading it, so other types are spared that.
+const needs_rereading<T: Bytes<Anywhere>>: Bool = has_code_near_unordered(bytes.layout<T, Anywhere>)
 
 fn has_code_near_unordered(layout: Layout) -> Bool {
   all_parts(layout.root, layout.types).any(written => match written {
@@ -43,8 +70,7 @@ fn writes_itself(written: Written, types: [Declared]) -> Bool {
 trait WriteOnly {}
 Literal is WriteOnly
 
-// Whether a load would accept these bytes, and read a value that `is_alike`.
-pub fn is_read_back<T: Bytes<Anywhere>>(encoded: [u8], is_alike: fn(T) -> Bool) -> Bool {
+fn is_read_back<T: Bytes<Anywhere>>(encoded: [u8], is_alike: fn(T) -> Bool) -> Bool {
   // A Literal's reader stops the build, even if a program never loads, so this leaves that unbuilt.
   if T.facts.leads_to<WriteOnly>() {
     true

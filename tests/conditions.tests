@@ -52,7 +52,7 @@ test "a series that wouldn't load is refused, and the other versions are unharme
   map.put(500, series(20261231, 20270101))
   expect map.get(500) == series(20261231, 20270101)
   expect not saves(map, edit store) and not saves(map, edit store)
-  expect map.save(edit store) fails Unloadable { key: 500 }
+  expect map.save(edit store) fails Unloadable { key: 500, obstacle: :own_code }
   expect_loads(first, store)
 
   map.remove(500)
@@ -199,7 +199,9 @@ test "each key of a version that's saved is found once it's loaded" (lists: List
 }
 
 test "a refusal says why" {
-  expect "{Unloadable { key: 500 }}".contains("a load reorders each Map and Set")
+  expect "{Unloadable { key: 500, obstacle: :own_code }}".contains(
+    "a load reorders each Map and Set"
+  )
 }
 
 fn in_own_order(value: Series) -> List<u8> { bytes.encode(value) }

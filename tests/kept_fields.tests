@@ -1,7 +1,7 @@
 // What an older type keeps without knowing it never comes back as other data with no error.
 import bytes { Anywhere, Bytes }
-import prolly { Config }
-import ./stores { MemoryStore, with_value }
+import prolly { Config, Unloadable }
+import ./stores { ByHand, MemoryStore, with_value }
 
 data Older is Bytes { tags: Set<Int>, rest: bytes.Unknown }
 data Newer is Bytes { tags: Set<Int>, people: Set<Text>, props: Map<Text, Text> }
@@ -105,6 +105,7 @@ table Word   | text: Str {
   cut_short  | "bAl\x01bAbCan"
   too_long   | "bAl\x01bAbCanna"
   triple     | "bAl\x03bAb@bAb@bAb@"
+  misspelled | "bBl\x01bAbCann"
   ordinary   | "ann"
 }
 
@@ -127,4 +128,23 @@ test "whatever is kept, and wherever, comes through whole or is refused" (words:
     4 => expect_whole_or_refused(texts, is_ambiguous)
     else => expect_whole_or_refused(texts.map(text => (text, 1)), false)
   }
+}
+
+// Saved, this would be just the block of a newer record that has "ann".
+test "an older type refuses to save a text that the newer one would load as another" {
+  added = Added<Set<Text>> { tags: Set(), added: Set.of([Text(Word.item.text)]) }
+  passed = passed_on_as<Older, Added<Set<Text>>>(added) else panic("it keeps what's new")
+  var store = MemoryStore {}
+  expect with_value(passed).save(edit store) fails Unloadable { key: 0, obstacle: :kept_lookalike }
+}
+
+data Titled is Bytes { titles: List<Text>, tags: Set<Text>, rest: bytes.Unknown }
+
+test "a list that a type knows may look like anything" (words: Words) {
+  titles = words.map(word => Text(word.text))
+  titled = Titled { titles, tags: Set.of(titles), rest: bytes.Unknown.empty() }
+  expect saved_and_loaded_as<Titled, Titled>(titled) == titled
+  expect saved_and_loaded_as<(ByHand<List<Text>>, Older?), (ByHand<List<Text>>, Older?)>(
+    (ByHand { inner: titles }, none)
+  )?.0.inner == titles
 }
