@@ -2,7 +2,9 @@
 # Tests run as native code, which has far more stack than Wasm or JavaScript.
 . test/helpers/project.sh
 add_package "$package"
-sed 's|^import prolly|import local/prolly|' "$package/test/helpers/deep_blocks.stet" > src/main.stet
+
+# As a .stet file in the package, this program would have every claim proved again for its types.
+cp "$package/test/helpers/deep_blocks.txt" src/main.stet
 
 status=0
 for flags in '' --js --wasm '--wasm --release'; do
