@@ -49,7 +49,7 @@ fn needs_sorting(layout: Layout) -> Bool fails Refused {
     if is_unordered(written) { is_needed = true }
     if written is :named(at) and unwritten_part(layout.types[at].laid) is some(name) {
       fail Refused {
-        message: "Config.standard() can't see `{name}` in {layout.types[at].full_name}, which isn't written, so diffs and merges would miss changes to it. Write a Config with an encoder of your own, or if it's only a cache, give the type a StandIn.",
+        message: "Config.standard() can't see `{name}` in {layout.types[at].full_name}, which isn't written, so diffs and merges would miss changes to it. Write a Config with an encoder of your own, or if it's only a cache in a value, give the type a StandIn.",
       }
     }
 
