@@ -15,6 +15,7 @@ pub fn encode<K: Copy + Owned, V: Copy + Owned>(
   var block = List<u8>()
   match chunk.body {
     :leaf(items) => {
+      block.reserve(1 + 8 * items.size)  // Few entries are smaller, and growing is slow.
       block.push(Kind.leaf.tag)
       for item in items {
         entry = item.entry()
@@ -27,6 +28,7 @@ pub fn encode<K: Copy + Owned, V: Copy + Owned>(
       }
     }
     :branch(_, children) => {
+      block.reserve(1 + 32 * children.size)
       block.push(Kind.branch.tag)
       for child in children { block.extend(child.hashed()) }
     }
