@@ -59,6 +59,24 @@ test "a series that wouldn't load is refused, and the other versions are unharme
   expect saves(map, edit store) and map.size == 999
 }
 
+test "each refusal names the first key that wouldn't load, until none is left" {
+  var store = MemoryStore {}
+  var map = ProllyMap<Int, Series>.of_pairs(
+    Config.standard(),
+    List.filled_by(1000, n => (Int(n), series(1, 2))),
+  )
+
+  map.put(700, series(511, 512))
+  map.put(300, series(511, 512))
+  expect map.save(edit store) fails Unloadable { key: 300, obstacle: :own_code }
+
+  map.remove(300)
+  expect map.save(edit store) fails Unloadable { key: 700, obstacle: :own_code }
+
+  map.put(700, series(1, 2))
+  expect saves(map, edit store) and map.size == 999
+}
+
 data Route is Bytes { stops: Set<Text> } where stops.keys().first() == "start"
 data FewStops is Bytes { stops: Set<Text> } where stops.size <= 10
 
@@ -202,6 +220,9 @@ test "a refusal says why" {
   expect "{Unloadable { key: 500, obstacle: :own_code }}".contains(
     "a load reorders each Map and Set"
   )
+
+  expect "{Unloadable { key: 500, obstacle: :kept_lookalike }}"
+    == "an entry wouldn't load, so it can't be saved: a `bytes.Unknown` in it keeps a list that a load couldn't tell from a sorted Map or Set"
 }
 
 fn in_own_order(value: Series) -> List<u8> { bytes.encode(value) }

@@ -133,6 +133,14 @@ test "a key's new spelling is a change" {
   expect map == newer
 }
 
+test "0.0 and -0.0 are two spellings of one key" {
+  original = ProllyMap<F64, Int>.of_pairs(Config.standard(), [(0.0, 1)])
+  var map = copy original
+  expect map.put(-0.0, 1) == 1
+  expect map.size == 1 and map.get(0.0) == 1 and map.digest != original.digest
+  expect original.diff(map).list() is [:updated(_, _)]
+}
+
 test "values are compared by their bytes" {
   config = Config<Int, F64>.standard()
   nan = 0.0 / 0.0
@@ -172,6 +180,12 @@ test "maps with different configs aren't compared" {
   map = ProllyMap.new(Setup { salt: 0, chunk_size: 2 }.config())
   other = each(Setup { salt: 1, chunk_size: 2 }, Setup { salt: 0, chunk_size: 3 })
   expect map.diff(ProllyMap.new(other.config())) fails DifferentConfigs {}
+}
+
+test "a mismatch and different configs each print what went wrong" {
+  expect "{Mismatch { index: 1 }}" == "change 1 doesn't start from what the map has for its key"
+  expect "{DifferentConfigs {}}"
+    == "the maps have different orderings, encodings, hashes or chunk sizes"
 }
 
 test "a Set is the same value however it was filled" {

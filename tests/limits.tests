@@ -1,7 +1,7 @@
 // The rare values that README.md lists as limits. Each saves with no error.
 import bytes { Bytes }
 import json
-import prolly { Config }
+import prolly { Config, ProllyMap }
 import ./stores { ByHand, reloaded, store_of, with_value }
 
 fn nested(levels: Int) -> json.Tree {
@@ -48,4 +48,29 @@ test "lists of records that an Unknown keeps 500 deep don't load beside a Set" {
   expect reloaded(
     with_value(bytes.try_decode<Older>(plain) else panic("it's kept"))
   ) fails :invalid(_)
+}
+
+data Note is Bytes { title: Text }
+data StarredNote is Bytes { title: Text, stars: Int = 0 }
+
+test "a type with a new field can't load earlier versions, but their entries can be moved over" {
+  saved = with_value(Note { title: "tea" })
+  var store = store_of(saved)
+  config = Config<Int, StarredNote>.standard()
+  expect prolly.load(config, saved.digest, digest => store.blocks.get(digest)) fails :invalid(_)
+
+  older = prolly.load(saved.config, saved.digest, digest => store.blocks.get(digest))
+  pairs = older.scan().map(entry => (entry.key, StarredNote { title: entry.value.title }))
+  moved = ProllyMap.of_pairs(config, pairs)
+  expect older == saved and moved.digest != saved.digest
+
+  store.add(moved)
+  expect prolly.load(config, moved.digest, digest => store.blocks.get(digest)).get(0)
+    == StarredNote { title: "tea", stars: 0 }
+}
+
+test "a RawJson loads without its whitespace" {
+  saved = with_value(json.decode<json.RawJson>(`{"a": 1.50}`))
+  expect saved.get(0)?.text() == `{"a": 1.50}`
+  expect reloaded(saved).get(0)?.text() == `{"a":1.50}` and reloaded(saved) != saved
 }

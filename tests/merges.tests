@@ -1,5 +1,6 @@
 import prolly { Config, Conflict, DifferentConfigs, Entry, ProllyMap }
 import ./model { Model, Ordering, Pair, Setup, Step }
+import ./stores
 
 // Gives each kind of answer, and depends on which side is which.
 fn resolve(conflict: Conflict<Int, Int>) -> Int? {
@@ -132,6 +133,24 @@ test "each mix of spellings and values of one key merges, whichever sides change
       }
     }
   }
+}
+
+test "a value that's none isn't taken for a removal" {
+  base = ProllyMap<Int, Int?>.of_pairs(Config.standard(), [(1, 1), (2, 1)])
+  var ours = copy base, theirs = copy base
+  ours.put(1, none)
+  ours.remove(2)
+  for key in [1, 2] { theirs.put(key, 5) }
+
+  var told = List<(Int, Int??)>()
+  merged = prolly.merge(base, ours, theirs, conflict => {
+    told.push((conflict.key, conflict.ours))
+    conflict.ours
+  })
+
+  expect told is [(1, some(none)), (2, none)]
+  expect merged.size == 1 and merged.get(1) is some(none)
+  expect stores.reloaded(merged) == merged
 }
 
 data Unsettled { key: Int }

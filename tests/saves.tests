@@ -1,6 +1,6 @@
 // A save writes just the blocks that a store lacks, and may stop at any point.
 import codec
-import prolly { Config, Digest, Store }
+import prolly { BadBlock, Config, Digest, ProllyMap, Store }
 import tasks
 import ./model { Pair, Setup, Step }
 import ./stores {
@@ -140,6 +140,26 @@ test "deleting as README.md says keeps the other versions, and never leaves a ga
 
   store.add(unfinished)
   expect store.load(unfinished.digest).map == unfinished
+}
+
+test "a save only mends a missing block once the branches above it have gone too" {
+  map = ProllyMap<Int, Int>.of_pairs(Config.standard(), List.filled_by(1000, key => (Int(key), 0)))
+  [leaf, branch, root] = [0, 1, 2].map(level => {
+    map.chunks().first_where(chunk => chunk.level == level)?.digest else panic("it has that level")
+  }) else panic("there are three")
+
+  var store = store_of(map)
+  expect store.blocks.size == 65 and root == map.digest
+
+  _ = store.blocks.swap_remove(leaf)
+  expect store.add(map) == 0
+  expect prolly.load(map.config, root, digest => store.blocks.get(digest)) fails BadBlock.missing(
+    leaf
+  )
+
+  for digest in [root, branch] { _ = store.blocks.swap_remove(digest) }
+  expect store.add(map) == 3
+  expect prolly.load(map.config, root, digest => store.blocks.get(digest)) == map
 }
 
 // Keys get their usual ranks, but all chunks have one digest.
