@@ -1,14 +1,14 @@
-// Undoes `encode`. What that sorted is in the flat format, so this writes Stet's format again for
-// Stet's own reader. The bytes may be an enemy's.
+// Undoes `encode`. What that sorted is in the flat format, so this writes the binary format again
+// for Stet's own reader. The bytes may be an enemy's.
 
 part of encoding
 
 // This may also accept bytes that `encode` wouldn't write.
 pub fn decode<T: Bytes<Anywhere> + Owned>(encoded: [u8]) -> T? {
-  read_restored<T, T>(encoded, restored => bytes.try_decode<T>(restored))
+  read_restored<T, T>(encoded, binary_bytes => bytes.try_decode<T>(binary_bytes))
 }
 
-// Gives `read` a T's bytes in Stet's format. It returns none to refuse them.
+// Gives `read` a T's bytes in the binary format. It returns none to refuse them.
 fn read_restored<T: Bytes<Anywhere>, R: Owned>(encoded: [u8], read: fn([u8]) -> R?) -> R? {
   plan = plan_for<T> else return read(encoded)
   var input = flat.Reader.new(encoded)
@@ -31,15 +31,8 @@ fn read_restored<T: Bytes<Anywhere>, R: Owned>(encoded: [u8], read: fn([u8]) -> 
 // accepts.
 type Guess = none_packed | packed_unless_empty | all_packed
 
-// Writes a flat value in Stet's format, which `stet doc BYTES.binary` describes.
+// Writes a flat value in Stet's binary format.
 type Restorer { plan: read Plan, guess: Guess, has_guessed: Bool = false, out: List<u8> = [] }
-
-table Marker | byte: u8 {
-  list       | 96
-  record     | 128
-  case       | 192
-  absent     | 224
-}
 
 // This only recurses as deeply as the type nests, whatever the bytes do. Wasm has little stack.
 fn Restorer.put(edit self, edit input: flat.Reader, shape: plans.Shape) {
@@ -49,9 +42,10 @@ fn Restorer.put(edit self, edit input: flat.Reader, shape: plans.Shape) {
   // allow(may-not-terminate): each call is for a type that's inside the last one.
   match shape {
     :unordered(shapes) if part is :list(count) => @put_members(edit input, count, shapes)
-    :packed if part is :list(count) => @out.extend(packed(edit input, count) else fail Malformed {})
+    :packed if part is :list(count) =>
+      @out.extend(read_packed(edit input, count) else fail Malformed {})
     else => {
-      @put_part(part)
+      binary.put(part, edit @out)
       for at in 0..part.count() { @put(edit input, @plan.inside(shape, part, at)) }
     }
   }
@@ -59,7 +53,7 @@ fn Restorer.put(edit self, edit input: flat.Reader, shape: plans.Shape) {
 
 // Each member is the bytes of a list, which has an item, or a key and its value.
 fn Restorer.put_members(edit self, edit input: flat.Reader, count: Size, shapes: [plans.Shape]) {
-  @put_header(:list, count * shapes.size)
+  binary.put(:list(count * shapes.size), edit @out)
   for _ in 0..count {
     :raw(member) = input.next() else fail Malformed {}
     var inside = flat.Reader.new(member)
@@ -83,7 +77,7 @@ fn Restorer.put_untyped(edit self, edit input: flat.Reader, is_by_hand: Bool) {
       if not is_by_hand and are_like_members(input, count) { fail Malformed {} }
     }
 
-    @put_part(part)
+    binary.put(part, edit @out)
     values_left += part.count()
   }
 }
@@ -123,7 +117,7 @@ fn member_size(member: [u8]) -> Size? {
 // Writes a list's items as packed numbers, if they could be that and the guess is that they were.
 fn Restorer.try_packing(edit self, edit input: flat.Reader, count: Size) -> Bool {
   var ahead = copy input
-  numbers = packed(edit ahead, count) else return false
+  numbers = read_packed(edit ahead, count) else return false
   @has_guessed = true
   if @guess is :none_packed or (@guess is :packed_unless_empty and count == 0) { return false }
   @out.extend(numbers)
@@ -131,37 +125,8 @@ fn Restorer.try_packing(edit self, edit input: flat.Reader, count: Size) -> Bool
   true
 }
 
-fn Restorer.put_part(edit self, part: Part) {
-  match part {
-    :absent => @out.push(Marker.absent.byte)
-    :int(number) => bytes.encode_to(number, edit @out)
-    :large(number) => bytes.encode_to(number, edit @out)
-    :f32(number) => bytes.encode_to(number, edit @out)
-    :f64(number) => bytes.encode_to(number, edit @out)
-    :raw(raw) => bytes.encode_to(raw, edit @out)
-    :list(count) => @put_header(:list, count)
-    :record(names) => {
-      @put_header(:record, names.size)
-      for name in names { @out.put_le16(name) }
-    }
-    :case(name, count) => {
-      @put_header(:case, count)
-      @out.put_le16(name)
-    }
-  }
-}
-
-// A header is written as its count would be, with its kind in the top bits.
-fn Restorer.put_header(edit self, marker: Marker, count: Size) {
-  start = @out.size
-  bytes.encode_to(Int(count), edit @out)
-  @out[start] |= marker.byte
-}
-
-// Reads this many values, and returns none unless they're numbers of one kind. An empty list can
-// only be of floats, since one of integers is written as bytes, and a reader of F64s takes F32s
-// too.
-fn packed(edit input: flat.Reader, count: Size) -> List<u8>? {
+// Reads this many values as a packed list, or returns none unless they're numbers of one kind.
+fn read_packed(edit input: flat.Reader, count: Size) -> List<u8>? {
   var items = List<Part>()
   for _ in 0..count {
     item = input.next() catch _ { return none }
@@ -169,18 +134,5 @@ fn packed(edit input: flat.Reader, count: Size) -> List<u8>? {
     items.push(item)
   }
 
-  packed_as<F32>(items, item => if item is :f32(number) { number } else { none })
-    else packed_as<F64>(items, item => if item is :f64(number) { number } else { none })
-    else packed_as<Int>(items, item => if item is :int(number) { number } else { none })
-    else packed_as<u64>(items, item => match item {
-      :int(number) => u64.of(number)
-      :large(number) => number
-      else => none
-    })
-}
-
-fn packed_as<N: Bytes<Anywhere> + Owned>(items: [Part], number_in: fn(Part) -> N?) -> List<u8>? {
-  var numbers = List<N>()
-  for item in items { numbers.push(try number_in(item)) }
-  bytes.encode(numbers)
+  binary.packed(items)
 }

@@ -1,38 +1,40 @@
-// The standard config's encoding. It's Stet's binary format, except that the format writes a Map or
-// a Set in the order that it was filled, and a digest mustn't depend on that.
+// The standard config's encoding, which has three names for a value's bytes:
+// - Binary bytes are in Stet's format, which has a Map or a Set in the order that it was filled.
+// - Flat bytes have each Map and Set sorted, since a digest mustn't depend on that order.
+// - Encoded bytes go in a block. They're flat if the type has a Map or a Set, and otherwise binary.
 
 part decoding, rereading
 
 import bytes { Anywhere, Bytes }
 import format { Declared, Laid, Layout, Written }
 import type_parts { Refused }
+import ./binary
 import ./flat { Malformed, Part }
-import ./plain
 import ./plans { Plan }
 
 pub fn encode<T: Bytes<Anywhere>>(value: T) -> List<u8> {
-  encoded = bytes.encode(value)
-  plan = plan_for<T> else return encoded
-  var input = plain.Reader.new(encoded)
+  binary_bytes = bytes.encode(value)
+  plan = plan_for<T> else return binary_bytes
+  var input = binary.Reader.new(binary_bytes)
   sorted(edit input, plan)
 }
 
-fn sorted(edit input: plain.Reader, plan: Plan) -> List<u8> {
+fn sorted(edit input: binary.Reader, plan: Plan) -> List<u8> {
   var out = List<u8>()
-  out.reserve(input.plain.size + 64)
-  put_sorted(edit input, plan.root, plan, edit out) catch _ { return unsorted(input.plain) }
-  if input.is_at_end() { out } else { unsorted(input.plain) }
+  out.reserve(input.source.size + 64)
+  put_sorted(edit input, plan.root, plan, edit out) catch _ { return unsorted(input.source) }
+  if input.is_at_end() { out } else { unsorted(input.source) }
 }
 
-// A `bytes.Unknown` may keep what `plain.Reader` refuses, though no Stet program writes that. Left
+// A `bytes.Unknown` may keep what `binary.Reader` refuses, though no Stet program writes that. Left
 // unsorted, such a value may seem to have changed when it hasn't, but never the reverse.
-fn unsorted(encoded: [u8]) -> List<u8> {
+fn unsorted(binary_bytes: [u8]) -> List<u8> {
   var out = List<u8>()
-  Part.raw(encoded).put(edit out)
+  Part.raw(binary_bytes).put(edit out)
   out
 }
 
-// It's none if a T is written in Stet's format as it is. `encode` refuses a type that contains
+// It's none if a T is written in the binary format as it is. `encode` refuses a type that contains
 // itself, but `Decoders.standard()` may be given one.
 const plan_for<T: Bytes<Anywhere>>: Plan? = {
   layout = bytes.layout<T, Anywhere>
@@ -100,7 +102,7 @@ fn all_parts(root: Written, types: [Declared]) -> List<Written> {
 
 // Writes a value in the flat format, with each Map and Set sorted. This only recurses as deeply as
 // the type nests.
-fn put_sorted(edit input: plain.Reader, shape: plans.Shape, plan: Plan, edit out: List<u8>) {
+fn put_sorted(edit input: binary.Reader, shape: plans.Shape, plan: Plan, edit out: List<u8>) {
   if shape is :untyped | :by_hand | :packed { return put_as_it_is(edit input, edit out) }
   part = input.next()
   if shape is :unordered(shapes) and part is :list(count) {
@@ -125,7 +127,7 @@ fn put_sorted(edit input: plain.Reader, shape: plans.Shape, plan: Plan, edit out
   }
 }
 
-fn put_as_it_is(edit input: plain.Reader, edit out: List<u8>) {
+fn put_as_it_is(edit input: binary.Reader, edit out: List<u8>) {
   var values_left = 1
   while values_left > 0 {
     // allow(may-not-terminate): each turn reads more of the input.

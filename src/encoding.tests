@@ -338,15 +338,15 @@ test "a Set or a Map is written as it always was" (
 }
 
 // What `put_as_it_is` makes of any bytes, such as those that are kept or written by hand.
-fn expect_read_as_a_tree(ordinary: [u8]) {
-  var input = plain.Reader.new(ordinary), out = List<u8>()
+fn expect_read_as_a_tree(binary_bytes: [u8]) {
+  var input = binary.Reader.new(binary_bytes), out = List<u8>()
   put_as_it_is(edit input, edit out) catch _ {
-    expect Tree.read(ordinary) is none
+    expect Tree.read(binary_bytes) is none
     return
   }
 
   written = if input.is_at_end() { some(out) } else { none }
-  expect written == Tree.read(ordinary).map(tree => tree_model.flatten(tree))
+  expect written == Tree.read(binary_bytes).map(tree => tree_model.flatten(tree))
 }
 
 // Each kind of value, with counts that take up the header and more, and the ends of each width.
@@ -368,11 +368,11 @@ fn values_of_each_kind() -> List<List<u8>> {
 }
 
 test "bytes are read just as a Tree's are, whatever one byte is changed to" {
-  for ordinary in values_of_each_kind() {
-    for at in 0..ordinary.size {
-      expect_read_as_a_tree(ordinary[..at])
+  for binary_bytes in values_of_each_kind() {
+    for at in 0..binary_bytes.size {
+      expect_read_as_a_tree(binary_bytes[..at])
       for byte in 0..256 {
-        var changed = copy ordinary
+        var changed = copy binary_bytes
         changed[at] = u8(byte)
         expect_read_as_a_tree(changed)
       }
@@ -380,8 +380,8 @@ test "bytes are read just as a Tree's are, whatever one byte is changed to" {
   }
 }
 
-test "any bytes are read just as a Tree's are" (ordinary: List<u8>) {
-  expect_read_as_a_tree(ordinary)
+test "any bytes are read just as a Tree's are" (binary_bytes: List<u8>) {
+  expect_read_as_a_tree(binary_bytes)
 }
 
 test "bytes are too deep just if a Tree's are" {
@@ -392,14 +392,14 @@ test "bytes are too deep just if a Tree's are" {
 
 // Tries a value by itself, and beside a Set and inside a Map, where it's written another way.
 fn expect_decodes<T: Bytes<Anywhere> + Owned + Copy>(value: T) {
-  ordinary = bytes.encode(value)
+  binary_bytes = bytes.encode(value)
   expect_as_ever((value, Set.of([2, 1])))
   expect_as_ever(Map.of_pairs([(0, value)]))
-  expect decode<T>(encode(value)) is some(alone) and bytes.encode(alone) == ordinary
+  expect decode<T>(encode(value)) is some(alone) and bytes.encode(alone) == binary_bytes
   expect decode<(T, Set<Int>)>(encode((value, Set.of([2, 1])))) is some((beside, _))
-    and bytes.encode(beside) == ordinary
+    and bytes.encode(beside) == binary_bytes
   expect decode<Map<Int, T>>(encode(Map.of_pairs([(0, value)]))) is some(map)
-    and bytes.encode(map[0]) == ordinary
+    and bytes.encode(map[0]) == binary_bytes
 }
 
 test "a Set or a Map is decoded wherever it is" (

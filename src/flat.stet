@@ -3,11 +3,12 @@
 // values follow, so no two values are written alike.
 
 import bytes { Anywhere, Bytes }
+import ./markers { Marker }
 
 pub data Malformed {}
 
-// The headers of a pair and of a text, and then a list's letter.
-pub const list_start: Str = "bAl"
+// What each list starts with, which spells "bAl".
+pub const list_start: [u8; 3] = [Marker.list.header(2), Marker.raw.header(1), 'l']
 
 // These are the cases of a `bytes.Tree`, without what's inside them.
 pub type Part =
@@ -54,10 +55,11 @@ pub fn Reader.is_at_end(self) -> Bool { @at == @flat.size }
 pub fn Reader.next(edit self) -> Part {
   from self
 
-  // A part is a tuple in Stet's format. Its letter comes after the headers of that and of a text.
+  // A part is a tuple in the binary format. Its letter comes after the headers of that and of a
+  // text.
   letter = @flat.get(@at + 2) else fail Malformed {}
-  tuple_header: u8 = if letter == 'c' { 96 + 3 } else { 96 + 2 }
-  if @flat[@at] != tuple_header or @flat[@at + 1] != 64 + 1 { fail Malformed {} }
+  tuple_header = Marker.list.header(if letter == 'c' { 3 } else { 2 })
+  if @flat[@at] != tuple_header or @flat[@at + 1] != Marker.raw.header(1) { fail Malformed {} }
   @at += 3
   match letter {
     '-' => {

@@ -12,9 +12,9 @@ pub const may_have_obstacle<T: Bytes<Anywhere>>: Bool =
 // Gives what `encode` does, if a load would accept that and read from it a value that `is_alike`.
 pub fn encode_to_save<T: Bytes<Anywhere>>(value: T, is_alike: fn(T) -> Bool) -> List<u8>
     fails Obstacle {
-  ordinary = bytes.encode(value)
-  plan = plan_for<T> else return ordinary
-  var input = plain.Reader.new(ordinary)
+  binary_bytes = bytes.encode(value)
+  plan = plan_for<T> else return binary_bytes
+  var input = binary.Reader.new(binary_bytes)
   encoded = sorted(edit input, plan)
 
   // Each member is a flat list, and a list of members is all that restoring could refuse here.
@@ -75,8 +75,8 @@ fn is_read_back<T: Bytes<Anywhere>>(encoded: [u8], is_alike: fn(T) -> Bool) -> B
   if T.facts.leads_to<WriteOnly>() {
     true
   } else {
-    read_restored<T, Bool>(encoded, restored => {
-      value = try read_unrecorded<T>(restored)
+    read_restored<T, Bool>(encoded, binary_bytes => {
+      value = try read_unrecorded<T>(binary_bytes)
       encode(value) == encoded and is_alike(value)
     }) == true
   }
@@ -84,9 +84,9 @@ fn is_read_back<T: Bytes<Anywhere>>(encoded: [u8], is_alike: fn(T) -> Bool) -> B
 
 // This is `bytes.try_decode`, except that Stet doesn't record the program as one that reads a T. If
 // it did, a program that never loads would need another `stet accept` before its next release.
-fn read_unrecorded<T: Bytes<Anywhere>>(restored: [u8]) -> T? {
-  var input = try bytes.In.of(restored, 0)
+fn read_unrecorded<T: Bytes<Anywhere>>(binary_bytes: [u8]) -> T? {
+  var input = try bytes.In.of(binary_bytes, 0)
   _ = input.use_versions(bytes.layout<T, Anywhere>.has_versions)
   value = try T.get_from(edit input, format.all_levels)
-  if input.ended(restored) { value } else { none }
+  if input.ended(binary_bytes) { value } else { none }
 }

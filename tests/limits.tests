@@ -44,9 +44,10 @@ test "a list of numbers that an Unknown keeps beside a Set comes back as a tuple
 
 test "lists of records that an Unknown keeps 500 deep don't load beside a Set" {
   tables = List.filled(500, [u8(161), 1, 1, 1].list()).join([])
-  plain = concat([[130], bytes.number_of_name("tags").le_bytes(), [255, 255, 96], tables, [0]])
+  binary_bytes =
+    concat([[130], bytes.number_of_name("tags").le_bytes(), [255, 255, 96], tables, [0]])
   expect reloaded(
-    with_value(bytes.try_decode<Older>(plain) else panic("it's kept"))
+    with_value(bytes.try_decode<Older>(binary_bytes) else panic("it's kept"))
   ) fails :invalid(_)
 }
 

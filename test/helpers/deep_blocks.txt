@@ -122,8 +122,8 @@ fn try_forged(depth: Size) {
 
 // An Unknown keeps any nesting at all.
 fn try_kept(level: [u8], depth: Size) {
-  plain = concat([open_start(), repeated(level, depth), [0]])
-  open = bytes.try_decode<Open>(plain) else panic("it's kept")
+  binary_bytes = concat([open_start(), repeated(level, depth), [0]])
+  open = bytes.try_decode<Open>(binary_bytes) else panic("it's kept")
   expect_loads(open)
   expect_loads(Map.of_pairs([(0, open)]))
   expect_loads((ByHand { open }, Set.of([1])))
