@@ -2,8 +2,9 @@
 // `bytes.Tree.read` does, but that recurses, and Wasm may lack the stack for it.
 
 import bytes { Anywhere, Bytes }
-import ./flat { Malformed, Part }
+import ./flat
 import ./markers { Marker, Packing }
+import ./parts { Malformed, Part }
 
 // This is the limit of `Tree.read`. A deeper value is left unsorted, so digests depend on it.
 const max_levels = 1000

@@ -64,13 +64,10 @@ fn Restorer.put_members(edit self, edit input: flat.Reader, count: Size, shapes:
 }
 
 fn Restorer.put_untyped(edit self, edit input: flat.Reader, is_by_hand: Bool) {
-  var values_left = 1
-  while values_left > 0 {
-    // allow(may-not-terminate): each turn reads more of the input.
+  parts.walk(1, () => {
     part = input.next()
-    values_left -= 1
     if part is :list(count) {
-      if is_by_hand and @try_packing(edit input, count) { continue }
+      if is_by_hand and @try_packing(edit input, count) { return 0 }
 
       // An Unknown would keep a newer type's Set as a list of the members' bytes. A real list of
       // those bytes is written alike, so neither can be read.
@@ -78,8 +75,8 @@ fn Restorer.put_untyped(edit self, edit input: flat.Reader, is_by_hand: Bool) {
     }
 
     binary.put(part, edit @out)
-    values_left += part.count()
-  }
+    part.count()
+  })
 }
 
 // Whether the next values could be the sorted members of a Set or a Map that isn't empty.
@@ -104,10 +101,7 @@ fn member_size(member: [u8]) -> Size? {
   {
     :list(size) = input.next() else return none
     if size is not 1 | 2 { return none }
-    var values_left: Int = size
-
-    // allow(may-not-terminate): each turn reads more of the input.
-    while values_left > 0 { values_left += input.next().count() - 1 }
+    parts.walk(size, () => input.next().count())
     if input.is_at_end() { some(size) } else { none }
   } catch _ {
     none

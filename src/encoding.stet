@@ -9,7 +9,8 @@ import bytes { Anywhere, Bytes }
 import format { Declared, Laid, Layout, Written }
 import type_parts { Refused }
 import ./binary
-import ./flat { Malformed, Part }
+import ./flat
+import ./parts { Malformed, Part }
 import ./plans { Plan }
 
 pub fn encode<T: Bytes<Anywhere>>(value: T) -> List<u8> {
@@ -30,7 +31,7 @@ fn sorted(edit input: binary.Reader, plan: Plan) -> List<u8> {
 // unsorted, such a value may seem to have changed when it hasn't, but never the reverse.
 fn unsorted(binary_bytes: [u8]) -> List<u8> {
   var out = List<u8>()
-  Part.raw(binary_bytes).put(edit out)
+  flat.put(:raw(binary_bytes), edit out)
   out
 }
 
@@ -90,14 +91,14 @@ fn may_hold_float(layout: Layout) -> Bool {
 
 // Everything that's written for a type, at any depth. That leaves out its earlier versions.
 fn all_parts(root: Written, types: [Declared]) -> List<Written> {
-  var parts: List<Written> = [root], seen = Set<Int>(), done = 0
-  while done < parts.size {
-    if parts[done] is :named(at) and seen.add(at) { parts.append(types[at].laid.parts()) }
-    parts.append(parts[done].parts())
+  var found: List<Written> = [root], seen = Set<Int>(), done = 0
+  while done < found.size {
+    if found[done] is :named(at) and seen.add(at) { found.append(types[at].laid.parts()) }
+    found.append(found[done].parts())
     done += 1
   }
 
-  parts
+  found
 }
 
 // Writes a value in the flat format, with each Map and Set sorted. This only recurses as deeply as
@@ -109,7 +110,7 @@ fn put_sorted(edit input: binary.Reader, shape: plans.Shape, plan: Plan, edit ou
     // Each of a Set's items or a Map's entries is replaced with its bytes, and those are sorted.
     var members = List.filled_by(count / shapes.size, _ => {
       var member = List<u8>()
-      Part.list(shapes.size).put(edit member)
+      flat.put(:list(shapes.size), edit member)
 
       // allow(may-not-terminate): each call is for a type that's inside the last one.
       for inner in shapes { put_sorted(edit input, inner, plan, edit member) }
@@ -117,10 +118,10 @@ fn put_sorted(edit input: binary.Reader, shape: plans.Shape, plan: Plan, edit ou
     })
 
     members.sort()
-    Part.list(members.size).put(edit out)
-    for member in members { Part.raw(member).put(edit out) }
+    flat.put(:list(members.size), edit out)
+    for member in members { flat.put(:raw(member), edit out) }
   } else {
-    part.put(edit out)
+    flat.put(part, edit out)
     for at in 0..part.count() {
       put_sorted(edit input, plan.inside(shape, part, at), plan, edit out)
     }
@@ -128,11 +129,9 @@ fn put_sorted(edit input: binary.Reader, shape: plans.Shape, plan: Plan, edit ou
 }
 
 fn put_as_it_is(edit input: binary.Reader, edit out: List<u8>) {
-  var values_left = 1
-  while values_left > 0 {
-    // allow(may-not-terminate): each turn reads more of the input.
+  parts.walk(1, () => {
     part = input.next()
-    part.put(edit out)
-    values_left += part.count() - 1
-  }
+    flat.put(part, edit out)
+    part.count()
+  })
 }

@@ -279,7 +279,7 @@ fn flatten(tree: Tree) -> List<u8> {
   }
 
   var out = List<u8>()
-  part.put(edit out)
+  flat.put(part, edit out)
   out + inside.flat_map(flatten)
 }
 

@@ -1,38 +1,15 @@
-// The flat format, in which the standard config writes a value that has a Map or a Set. A value is
-// one part, followed by the values inside it. Each part starts with its kind and says how many
-// values follow, so no two values are written alike.
+// The flat format, in which the standard config writes a value that has a Map or a Set. Each part
+// starts with its kind and says how many values follow, so no two values are written alike.
 
 import bytes { Anywhere, Bytes }
 import ./markers { Marker }
-
-pub data Malformed {}
+import ./parts { Malformed, Part }
 
 // What each list starts with, which spells "bAl".
 pub const list_start: [u8; 3] = [Marker.list.header(2), Marker.raw.header(1), 'l']
 
-// These are the cases of a `bytes.Tree`, without what's inside them.
-pub type Part =
-  | absent
-  | int(Int)
-  | large(u64)
-  | f32(F32)
-  | f64(F64)
-  | raw([u8])
-  | list(Size)
-  | record(List<u16>)
-  | case(u16, Size)
-
-// How many values are directly inside it.
-pub fn Part.count(self) -> Size {
-  match self {
-    :list(count) | :case(_, count) => count
-    :record(names) => names.size
-    else => 0
-  }
-}
-
-pub fn Part.put(self, edit out: List<u8>) {
-  match self {
+pub fn put(part: Part, edit out: List<u8>) {
+  match part {
     :absent => bytes.encode_to(("-", 0), edit out)
     :int(number) => bytes.encode_to(("i", number), edit out)
     :large(number) => bytes.encode_to(("u", number), edit out)

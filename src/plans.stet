@@ -3,7 +3,7 @@
 
 import bytes
 import format { Declared, Laid, Layout, Written }
-import ./flat { Part }
+import ./parts { Part }
 
 pub type Shape =
   // A single value, or one that a `bytes.Unknown` keeps.
@@ -55,7 +55,7 @@ fn shape_of(written: Written, types: [Declared]) -> Shape {
     :map(key, value, _, _) => :unordered([shape_of(key, types), shape_of(value, types)])
     :list(_, :packed) | :array(_, _, :packed) => :packed
     :list(item, _) | :slice(item, _) | :array(item, _, _) => :list(shape_of(item, types))
-    :tuple(parts) => :tuple(parts.map(part => shape_of(part, types)))
+    :tuple(items) => :tuple(items.map(item => shape_of(item, types)))
 
     // To tell `some(none)` from none, the format puts what it holds in a list.
     :optional(inner) if is_optional(inner, types) => :tuple([shape_of(inner, types)])
