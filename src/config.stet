@@ -4,6 +4,7 @@ import bytes { Anywhere, Bytes }
 import sha256
 import splitmix
 import ./encoding { Obstacle }
+import ./layouts
 
 pub type Digest = [u8; 32]
 
@@ -88,7 +89,7 @@ fn encode_checked<K: Bytes<Anywhere>, V: Bytes<Anywhere>>(
 // `<` would tie a NaN with every number, and so make them all one key. A key that holds a NaN, even
 // in a tuple or a list, is the only kind that differs from itself.
 fn is_less<K: Ordered + Bytes<Anywhere>>(a: K, b: K) -> Bool {
-  if not encoding.may_hold_nan<K> { return a < b }
+  if not layouts.may_hold_nan<K> { return a < b }
   match (a == a, b == b) {
     (true, true) => a < b
     (true, false) => true

@@ -10,15 +10,15 @@ pub fn decode<T: Bytes<Anywhere> + Owned>(encoded: [u8]) -> T? {
 
 // Gives `read` a T's bytes in the binary format. It returns none to refuse them.
 fn read_restored<T: Bytes<Anywhere>, R: Owned>(encoded: [u8], read: fn([u8]) -> R?) -> R? {
-  plan = plan_for<T> else return read(encoded)
+  schema = schema_for<T> else return read(encoded)
   var input = flat.Reader.new(encoded)
   root = input.next() catch _ { return none }
   if root is :raw(whole) { return read(whole) }
 
   for guess in Guess.all {
-    var restorer = Restorer { plan, guess }
+    var restorer = Restorer { schema, guess }
     input = flat.Reader.new(encoded)
-    restorer.put(edit input, plan.root) catch _ { return none }
+    restorer.put(edit input, schema.root) catch _ { return none }
     value = read(restorer.out)
     if value is not none or not restorer.has_guessed { return value }
   }
@@ -32,10 +32,10 @@ fn read_restored<T: Bytes<Anywhere>, R: Owned>(encoded: [u8], read: fn([u8]) -> 
 type Guess = none_packed | packed_unless_empty | all_packed
 
 // Writes a flat value in Stet's binary format.
-type Restorer { plan: read Plan, guess: Guess, has_guessed: Bool = false, out: List<u8> = [] }
+type Restorer { schema: read Schema, guess: Guess, has_guessed: Bool = false, out: List<u8> = [] }
 
 // This only recurses as deeply as the type nests, whatever the bytes do. Wasm has little stack.
-fn Restorer.put(edit self, edit input: flat.Reader, shape: plans.Shape) {
+fn Restorer.put(edit self, edit input: flat.Reader, shape: Shape) {
   if shape is :untyped | :by_hand { return @put_untyped(edit input, shape is :by_hand) }
   part = input.next()
 
@@ -46,13 +46,13 @@ fn Restorer.put(edit self, edit input: flat.Reader, shape: plans.Shape) {
       @out.extend(read_packed(edit input, count) else fail Malformed {})
     else => {
       binary.put(part, edit @out)
-      for at in 0..part.count() { @put(edit input, @plan.inside(shape, part, at)) }
+      for at in 0..part.count() { @put(edit input, @schema.inside(shape, part, at)) }
     }
   }
 }
 
 // Each member is the bytes of a list, which has an item, or a key and its value.
-fn Restorer.put_members(edit self, edit input: flat.Reader, count: Size, shapes: [plans.Shape]) {
+fn Restorer.put_members(edit self, edit input: flat.Reader, count: Size, shapes: [Shape]) {
   binary.put(:list(count * shapes.size), edit @out)
   for _ in 0..count {
     :raw(member) = input.next() else fail Malformed {}

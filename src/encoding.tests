@@ -3,13 +3,15 @@ import format
 import json { Json }
 import sorted { SortedMap }
 import time
+import type_parts { Refused }
+import ./layouts { may_hold_nan }
 import ./tree_model
 
 // With so few items, generated collections are often equal.
 type Few = red | green | blue
 
 type Labels = distinct Set<Few>
-type Shape = plain | tagged(List<Few>, Set<Few>) | counted(Map<Few, Bool>)
+type Figure = plain | tagged(List<Few>, Set<Few>) | counted(Map<Few, Bool>)
 type Bag { items: Set<Few> }
 
 Bag is StandIn {
@@ -41,7 +43,7 @@ data Sample {
   labels: Labels,
   bag: Bag,
   draft: Draft?,
-  shapes: List<Shape>,
+  shapes: List<Figure>,
 }
 
 Sample is Bytes { renamed as "other" }
@@ -79,7 +81,7 @@ data Small {
   set: Set<List<Few>>?,
   doubly: Set<List<Few>>??,
   map: Map<Few, List<Few>>,
-  shape: Shape,
+  shape: Figure,
   sets: List<Set<Few>>,
 }
 
@@ -139,16 +141,16 @@ test "other types are written in Stet's format" (value: (Text, List<Int>, F64?))
 }
 
 test "a Set inside JSON is refused" {
-  expect needs_sorting(bytes.layout<List<json.AsText<List<Set<Int>>>>, Anywhere>) fails Refused {
-    ..,
-  }
+  expect layouts.needs_sorting(
+    bytes.layout<List<json.AsText<List<Set<Int>>>>, Anywhere>
+  ) fails Refused { .. }
 
-  expect not needs_sorting(bytes.layout<List<json.AsText<List<Int>>>, Anywhere>)
+  expect not layouts.needs_sorting(bytes.layout<List<json.AsText<List<Int>>>, Anywhere>)
 }
 
 // If the standard config accepts a type, its bytes have all that there is to a value.
 fn expect_whole_or_refused<T: Bytes<Anywhere> + Equal + Owned>(value: T) {
-  _ = needs_sorting(bytes.layout<T, Anywhere>) catch _ { return }
+  _ = layouts.needs_sorting(bytes.layout<T, Anywhere>) catch _ { return }
   expect bytes.try_decode<T>(bytes.encode(value)) == value
 }
 
@@ -510,5 +512,5 @@ test "bytes that claim a great depth or length are refused" {
 data Outline is Bytes { tags: Set<Int>, children: List<Outline> }
 
 test "a type that contains itself is never sorted, so no bytes make its decoder recurse" {
-  expect plan_for<Outline> is none
+  expect schema_for<Outline> is none
 }

@@ -13,9 +13,9 @@ pub const may_have_obstacle<T: Bytes<Anywhere>>: Bool =
 pub fn encode_to_save<T: Bytes<Anywhere>>(value: T, is_alike: fn(T) -> Bool) -> List<u8>
     fails Obstacle {
   binary_bytes = bytes.encode(value)
-  plan = plan_for<T> else return binary_bytes
+  schema = schema_for<T> else return binary_bytes
   var input = binary.Reader.new(binary_bytes)
-  encoded = sorted(edit input, plan)
+  encoded = sorted(edit input, schema)
 
   // Each member is a flat list, and a list of members is all that restoring could refuse here.
   if input.has_seen_flat_list and read_restored<T, ()>(encoded, _ => ()) is none {
@@ -26,46 +26,12 @@ pub fn encode_to_save<T: Bytes<Anywhere>>(value: T, is_alike: fn(T) -> Bool) -> 
   encoded
 }
 
-const keeps_beside_unordered<T: Bytes<Anywhere>>: Bool = {
-  layout = bytes.layout<T, Anywhere>
-  plan_for<T> is not none and all_parts(layout.root, layout.types).any(part => part is :unknown)
-}
+const keeps_beside_unordered<T: Bytes<Anywhere>>: Bool =
+  schema_for<T> is not none and layouts.has_unknown(bytes.layout<T, Anywhere>)
 
 // Reading a value back takes about as long as loading it, so other types are spared that.
-const needs_rereading<T: Bytes<Anywhere>>: Bool = has_code_near_unordered(bytes.layout<T, Anywhere>)
-
-fn has_code_near_unordered(layout: Layout) -> Bool {
-  all_parts(layout.root, layout.types).any(written => match written {
-    // A condition or a stand-in may depend on the order of what's inside it.
-    :named(at) =>
-      has_reading_code(layout.types[at].laid) and all_parts(written, layout.types).any(is_unordered)
-
-    // Two keys that write themselves may be read as one.
-    :set(key) | :map(key, _, _, _) =>
-      all_parts(key, layout.types).any(part => writes_itself(part, layout.types))
-    else => false
-  })
-}
-
-// A record's `has_where` counts its claims too.
-fn has_reading_code(laid: Laid) -> Bool {
-  match laid {
-    :record(record) => record.has_where
-    :wrapper(_, has_where, _) => has_where
-    :stand_in(_, _) => true
-    else => false
-  }
-}
-
-// This leaves out std's stand-ins, such as a date's, which lose nothing.
-fn writes_itself(written: Written, types: [Declared]) -> Bool {
-  :named(at) = written else return written is :by_hand(_)
-  match types[at].laid {
-    :stand_in(_, is_lossless) => not (is_lossless or types[at].full_name.starts_with("std/"))
-    :text(_) | :by_hand => true
-    else => false
-  }
-}
+const needs_rereading<T: Bytes<Anywhere>>: Bool =
+  layouts.has_code_near_unordered(bytes.layout<T, Anywhere>)
 
 trait WriteOnly {}
 Literal is WriteOnly

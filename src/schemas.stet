@@ -1,8 +1,9 @@
 // What sorting and restoring a value have to know of its type, worked out when the program is
 // built. The bytes alone don't tell a Set from a list, or a list of numbers from a tuple.
 
-import bytes
+import bytes { Anywhere, Bytes }
 import format { Declared, Laid, Layout, Written }
+import ./layouts
 import ./parts { Part }
 
 pub type Shape =
@@ -16,15 +17,23 @@ pub type Shape =
   // This has a Set's item, or a Map's key and value.
   | unordered(List<Shape>)
 
-  // A record or a variant, by its position in `Plan.named`.
+  // A record or a variant, by its position in `Schema.named`.
   | named(Int)
 
 // `named` has the shape of each field, or those of each case's values, under its name's number.
-pub type Plan { pub readonly root: Shape, named: List<Map<u16, List<Shape>>> }
+pub type Schema { pub readonly root: Shape, named: List<Map<u16, List<Shape>>> }
+
+// It's none if a T is written in the binary format as it is. `encode` refuses a type that contains
+// itself, but `Decoders.standard()` may be given one.
+pub const schema_for<T: Bytes<Anywhere>>: Schema? = {
+  layout = bytes.layout<T, Anywhere>
+  is_sorted = layouts.needs_sorting(layout) and not format.nests<T, bytes.Format<Anywhere>>
+  if is_sorted { Schema.of(layout) } else { none }
+}
 
 // The type mustn't contain itself.
-pub fn Plan.of(layout: Layout) -> Plan {
-  Plan {
+fn Schema.of(layout: Layout) -> Schema {
+  Schema {
     root: shape_of(layout.root, layout.types),
     named: layout.types.map(type => shapes_by_name(type.laid, layout.types)),
   }
@@ -33,7 +42,7 @@ pub fn Plan.of(layout: Layout) -> Plan {
 const untyped: Shape = :untyped
 
 // The shape of the value at this position inside `part`, which starts a value that's a `whole`.
-pub fn Plan.inside(self, whole: Shape, part: Part, at: Size) -> read Shape {
+pub fn Schema.inside(self, whole: Shape, part: Part, at: Size) -> read Shape {
   from self, whole
 
   match whole {
@@ -58,7 +67,7 @@ fn shape_of(written: Written, types: [Declared]) -> Shape {
     :tuple(items) => :tuple(items.map(item => shape_of(item, types)))
 
     // To tell `some(none)` from none, the format puts what it holds in a list.
-    :optional(inner) if is_optional(inner, types) => :tuple([shape_of(inner, types)])
+    :optional(inner) if layouts.is_optional(inner, types) => :tuple([shape_of(inner, types)])
     :optional(inner) | :boxed(inner) | :frozen(inner) => shape_of(inner, types)
     :by_hand(_) => :by_hand
     :named(at) => match types[at].laid {
@@ -84,17 +93,4 @@ fn shapes_by_name(laid: Laid, types: [Declared]) -> Map<u16, List<Shape>> {
   }
 
   shapes
-}
-
-fn is_optional(written: Written, types: [Declared]) -> Bool {
-  // allow(may-not-terminate): the type doesn't contain itself.
-  match written {
-    :optional(_) => true
-    :boxed(inner) | :frozen(inner) => is_optional(inner, types)
-    :named(at) => match types[at].laid {
-      :wrapper(inner, _, _) | :stand_in(inner, _) => is_optional(inner, types)
-      else => false
-    }
-    else => false
-  }
 }
