@@ -2,9 +2,8 @@
 // `bytes.Tree.read` does, but that recurses, and Wasm may lack the stack for it.
 
 import bytes { Anywhere, Bytes }
-import ./flat
 import ./markers { Marker, Packing }
-import ./parts { Malformed, Part }
+import ./parts { Lookahead, Malformed, Part }
 
 // This is the limit of `Tree.read`. A deeper value is left unsorted, so digests depend on it.
 const max_levels = 1000
@@ -20,10 +19,7 @@ type Items = values | rows(names: [u8]) | packed(Packing)
 
 // Gives the parts of one value, and mustn't be asked for more.
 pub type Reader {
-  pub readonly source: [u8],
-
-  // Whether it has read a text or some bytes that start as a flat list does.
-  pub readonly has_seen_flat_list: Bool = false,
+  source: [u8],
   at: Int = 0,
   pending: Pending = Pending { count: 1, level: 0 },
   outer: List<Pending> = [],
@@ -45,6 +41,13 @@ pub fn Reader.next(edit self) -> Part {
   }
 }
 
+pub Reader is Lookahead {
+  fn peek_raw(self, edit offset: Int) -> [u8]? {
+    if @pending.items is not :values { return none }
+    bytes.try_decode_at<[u8]>(@source[@at..], edit offset)
+  }
+}
+
 fn Reader.read_value(edit self) -> Part {
   from self
 
@@ -55,11 +58,7 @@ fn Reader.read_value(edit self) -> Part {
   match marker {
     :natural => natural(@read<u64>())
     :negative => :int(@read<Int>())
-    :raw => {
-      raw = bytes.try_decode_at<[u8]>(@source, edit @at) else fail Malformed {}
-      if raw.starts_with(flat.list_start) { @has_seen_flat_list = true }
-      :raw(raw)
-    }
+    :raw => :raw(bytes.try_decode_at<[u8]>(@source, edit @at) else fail Malformed {})
     :list => :list(@open(@read_count(), level))
     :record => @open_record(@read_bytes(name_size * @read_count()), level)
     :rows => {

@@ -68,44 +68,12 @@ fn Restorer.put_untyped(edit self, edit input: flat.Reader, is_by_hand: Bool) {
     part = input.next()
     if part is :list(count) {
       if is_by_hand and @try_packing(edit input, count) { return 0 }
-
-      // An Unknown would keep a newer type's Set as a list of the members' bytes. A real list of
-      // those bytes is written alike, so neither can be read.
-      if not is_by_hand and are_like_members(input, count) { fail Malformed {} }
+      if not is_by_hand and lookalikes.is_next(input, count) { fail Malformed {} }
     }
 
     binary.put(part, edit @out)
     part.count()
   })
-}
-
-// Whether the next values could be the sorted members of a Set or a Map that isn't empty.
-fn are_like_members(input: flat.Reader, count: Size) -> Bool {
-  var ahead = copy input, previous: ([u8], Size)? = none
-  for _ in 0..count {
-    :raw(member) = ahead.next() catch _ { return false } else return false
-    size = member_size(member) else return false
-    if previous is some((before, size_before)) and (member < before or size != size_before) {
-      return false
-    }
-
-    previous = (member, size)
-  }
-
-  count > 0
-}
-
-// It's 1 for bytes that could be a Set's item, and 2 for a Map's entry.
-fn member_size(member: [u8]) -> Size? {
-  var input = flat.Reader.new(member)
-  {
-    :list(size) = input.next() else return none
-    if size is not 1 | 2 { return none }
-    parts.walk(size, () => input.next().count())
-    if input.is_at_end() { some(size) } else { none }
-  } catch _ {
-    none
-  }
 }
 
 // Writes a list's items as packed numbers, if they could be that and the guess is that they were.

@@ -339,15 +339,16 @@ test "a Set or a Map is written as it always was" (
   expect_as_ever(small)
 }
 
-// What `put_as_it_is` makes of any bytes, such as those that are kept or written by hand.
+// What the encoder makes of any bytes, such as those that are kept or written by hand.
 fn expect_read_as_a_tree(binary_bytes: [u8]) {
-  var input = binary.Reader.new(binary_bytes), out = List<u8>()
-  put_as_it_is(edit input, edit out) catch _ {
+  schema = schema_for<Labels> else panic("it has a Set")
+  var sorter = Sorter { schema, input: binary.Reader.new(binary_bytes) }, out = List<u8>()
+  sorter.put(:untyped, edit out) catch _ {
     expect Tree.read(binary_bytes) is none
     return
   }
 
-  written = if input.is_at_end() { some(out) } else { none }
+  written = if sorter.input.is_at_end() { some(out) } else { none }
   expect written == Tree.read(binary_bytes).map(tree => tree_model.flatten(tree))
 }
 

@@ -3,23 +3,35 @@
 
 import bytes { Anywhere, Bytes }
 import ./markers { Marker }
-import ./parts { Malformed, Part }
+import ./parts { Lookahead, Malformed, Part }
 
-// What each list starts with, which spells "bAl".
-pub const list_start: [u8; 3] = [Marker.list.header(2), Marker.raw.header(1), 'l']
+const start_size = 3
+
+// A part is a tuple in the binary format, which starts with a text of one letter for its kind.
+fn start_of(letter: u8) -> [u8; start_size] {
+  [Marker.list.header(if letter == 'c' { 3 } else { 2 }), Marker.raw.header(1), letter]
+}
 
 pub fn put(part: Part, edit out: List<u8>) {
   match part {
-    :absent => bytes.encode_to(("-", 0), edit out)
-    :int(number) => bytes.encode_to(("i", number), edit out)
-    :large(number) => bytes.encode_to(("u", number), edit out)
-    :f32(number) => bytes.encode_to(("f", number), edit out)
-    :f64(number) => bytes.encode_to(("d", number), edit out)
-    :raw(raw) => bytes.encode_to(("b", raw), edit out)
-    :list(count) => bytes.encode_to(("l", Int(count)), edit out)
-    :record(names) => bytes.encode_to(("r", names[..]), edit out)
-    :case(name, count) => bytes.encode_to(("c", name, Int(count)), edit out)
+    :absent => put_lettered('-', 0, edit out)
+    :int(number) => put_lettered('i', number, edit out)
+    :large(number) => put_lettered('u', number, edit out)
+    :f32(number) => put_lettered('f', number, edit out)
+    :f64(number) => put_lettered('d', number, edit out)
+    :raw(raw) => put_lettered('b', raw, edit out)
+    :list(count) => put_lettered('l', Int(count), edit out)
+    :record(names) => put_lettered('r', names[..], edit out)
+    :case(name, count) => {
+      put_lettered('c', name, edit out)
+      bytes.encode_to(Int(count), edit out)
+    }
   }
+}
+
+fn put_lettered<T: Bytes<Anywhere>>(letter: u8, value: T, edit out: List<u8>) {
+  out.extend(start_of(letter))
+  bytes.encode_to(value, edit out)
 }
 
 // Its bytes may be an enemy's.
@@ -32,12 +44,8 @@ pub fn Reader.is_at_end(self) -> Bool { @at == @flat.size }
 pub fn Reader.next(edit self) -> Part {
   from self
 
-  // A part is a tuple in the binary format. Its letter comes after the headers of that and of a
-  // text.
-  letter = @flat.get(@at + 2) else fail Malformed {}
-  tuple_header = Marker.list.header(if letter == 'c' { 3 } else { 2 })
-  if @flat[@at] != tuple_header or @flat[@at + 1] != Marker.raw.header(1) { fail Malformed {} }
-  @at += 3
+  letter = @letter_at(@at) else fail Malformed {}
+  @at += start_size
   match letter {
     '-' => {
       _ = @read<Int>()
@@ -53,6 +61,21 @@ pub fn Reader.next(edit self) -> Part {
     'c' => :case(@read<u16>(), @read_count())
     else => fail Malformed {}
   }
+}
+
+pub Reader is Lookahead {
+  fn peek_raw(self, edit offset: Int) -> [u8]? {
+    if @letter_at(@at + offset) != 'b' { return none }
+    offset += start_size
+    bytes.try_decode_at<[u8]>(@flat[@at..], edit offset)
+  }
+}
+
+// Returns none unless a part starts there.
+fn Reader.letter_at(self, at: Int) -> u8? {
+  letter = try @flat.get(at + 2)
+  start = start_of(letter)
+  if @flat[at] == start[0] and @flat[at + 1] == start[1] { letter } else { none }
 }
 
 fn Reader.read<T: Bytes<Anywhere> + Owned>(edit self) -> T {

@@ -23,6 +23,13 @@ pub fn Part.count(self) -> Size {
   }
 }
 
+// A reader of either format, which can look at a list's items before it reads them.
+pub trait Lookahead {
+  // Returns the text or bytes that are `offset` bytes ahead, and moves `offset` past them. It's
+  // none if the item there is of another kind.
+  peek_raw(self, edit offset: Int) -> [u8]?
+}
+
 // Goes through `count` whole values. `read_part` deals with the next part, and returns how many
 // values inside that are still to be read. This only counts those, and doesn't recurse, since
 // what's kept or forged may nest to any depth, and Wasm has little stack.

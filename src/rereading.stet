@@ -12,18 +12,10 @@ pub const may_have_obstacle<T: Bytes<Anywhere>>: Bool =
 // Gives what `encode` does, if a load would accept that and read from it a value that `is_alike`.
 pub fn encode_to_save<T: Bytes<Anywhere>>(value: T, is_alike: fn(T) -> Bool) -> List<u8>
     fails Obstacle {
-  binary_bytes = bytes.encode(value)
-  schema = schema_for<T> else return binary_bytes
-  var input = binary.Reader.new(binary_bytes)
-  encoded = sorted(edit input, schema)
-
-  // Each member is a flat list, and a list of members is all that restoring could refuse here.
-  if input.has_seen_flat_list and read_restored<T, ()>(encoded, _ => ()) is none {
-    fail :kept_lookalike
-  }
-
-  if needs_rereading<T> and not is_read_back<T>(encoded, is_alike) { fail :own_code }
-  encoded
+  encoded = Encoded.of(value)
+  if encoded.keeps_lookalike { fail :kept_lookalike }
+  if needs_rereading<T> and not is_read_back<T>(encoded.bytes, is_alike) { fail :own_code }
+  encoded.bytes
 }
 
 const keeps_beside_unordered<T: Bytes<Anywhere>>: Bool =
