@@ -2,22 +2,21 @@
 
 pub module
 
-part src/map_lemmas
+part src/map_lemmas, src/saving
 
 import bytes { Anywhere, Bytes }
 import ./src/blocks
 import ./src/config as configs
 import ./src/diffs
-import ./src/encoding
 import ./src/loading
 import ./src/merges
 import ./src/ranges
-import ./src/saving
+import ./src/save_check
 import ./src/tree { Chunk, Item }
 import ./src/walk
 import ./src/ranges
 
-pub type SaveCheck<K, V> = configs.SaveCheck<K, V>
+pub type SaveCheck<K, V> = save_check.SaveCheck<K, V>
 
 pub type Config<K, V> = configs.Config<K, V>
 pub type ChunkSize = configs.ChunkSize
@@ -32,8 +31,7 @@ pub type Diff<K: Copy + Owned, V: Copy + Owned> = diffs.Diff<K, V>
 pub type Conflict<K: Copy + Owned, V: Copy + Owned> = merges.Conflict<K, V>
 pub type Decoders<K, V> = blocks.Decoders<K, V>
 pub type BadBlock = loading.BadBlock
-pub type Obstacle = encoding.Obstacle
-pub trait Store = saving.Store
+pub type Obstacle = save_check.Obstacle
 
 // Copying a map takes constant time, and the copies share every chunk that neither has changed.
 pub type ProllyMap<K: Copy + Owned, V: Copy + Owned> {
@@ -581,25 +579,13 @@ pub fn merge<K: Copy + Owned, V: Copy + Owned, E>(
   merged
 }
 
-// A load couldn't read back the entry that has this key.
-pub data Unloadable<K: Owned> { key: K, obstacle: Obstacle }
-
-Unloadable<K: Owned> is Shown {
-  fn text(self) -> LogLine {
-    match @obstacle {
-      :own_code => "an entry wouldn't load, so it can't be saved: a load reorders each Map and Set, and its type's own condition or reading code then refuses it, or reads something else"
-      :kept_lookalike => "an entry wouldn't load, so it can't be saved: a `bytes.Unknown` in it keeps a list that a load couldn't tell from a sorted Map or Set"
-    }
-  }
-}
-
 // Writes the chunks that the store lacks, each as a block under its digest. The map's digest then
 // names this version. If a call on the store fails, so does the save, and it's safe to try again.
 // It also fails, before it writes the root, if it finds an entry that a load couldn't read back.
 pub fn ProllyMap.save<K: Copy + Owned, V: Copy + Owned, S: Store>(self, edit store: S)
     fails Unloadable<K> | S.Failure {
   var written = Set<Digest>()
-  saving.save(@root, @config, edit store, edit written)
+  save_chunk(@root, @config, edit store, edit written)
 }
 
 // The ordering is a proper one, and any map at hand is valid and has this config.

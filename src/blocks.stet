@@ -3,26 +3,22 @@
 
 import bytes { Anywhere, Bytes }
 import cursor { Cursor }
-import ../prolly { Unloadable }
 import ./config { Config, Digest, Kind }
 import ./encoding
 import ./tree { Chunk, EncodedEntry, Entry }
 
-pub fn encode<K: Copy + Owned, V: Copy + Owned>(
+// `encode_entry` gives the bytes of an entry's key and value.
+pub fn encode<K: Copy + Owned, V: Copy + Owned, E>(
   chunk: Chunk<K, V>,
-  config: Config<K, V>,
-) -> List<u8> fails Unloadable<K> {
+  encode_entry: fn(Entry<K, V>) -> (List<u8>, List<u8>) fails E,
+) -> List<u8> fails E {
   var block = List<u8>()
   match chunk.body {
     :leaf(items) => {
       block.reserve(1 + 8 * items.size)  // Few entries are smaller, and growing is slow.
       block.push(Kind.leaf.tag)
       for item in items {
-        entry = item.entry()
-        (key, value) = config.encode_to_save(entry.key, entry.value) catch obstacle {
-          fail Unloadable { key: entry.key, obstacle }
-        }
-
+        (key, value) = encode_entry(item.entry())
         cursor.put_length_prefixed(edit block, key)
         cursor.put_length_prefixed(edit block, value)
       }

@@ -3,8 +3,9 @@
 import bytes { Anywhere, Bytes }
 import sha256
 import splitmix
-import ./encoding { Obstacle }
+import ./encoding
 import ./layouts
+import ./save_check { SaveCheck }
 
 pub type Digest = [u8; 32]
 
@@ -29,61 +30,18 @@ pub data Config<K, V> {
   chunk_size: ChunkSize = default_chunk_size,
 
   // `Config.standard()` sets this. Leave it out, or as it is.
-  save_check: SaveCheck<K, V> = SaveCheck {},
-}
-
-// How a save encodes an entry, if it has to test that a load would read it back. This goes with the
-// config since a save doesn't ask that a map's types are Bytes.
-pub type SaveCheck<K, V> {
-  encode: (fn(Config<K, V>, K, V) -> (List<u8>, List<u8>) fails Obstacle)? = none,
-}
-
-// It has no say in a map's tree, so it doesn't keep two maps from being diffed or merged.
-SaveCheck<K, V> is Equal {
-  fn equals(self, _other: Self) -> Bool { true }
-}
-
-// Returns the bytes of a key and of its value, as the encoders give them.
-internal fn Config.encode_to_save(self, key: K, value: V) -> (List<u8>, List<u8>) fails Obstacle {
-  encode = @save_check.encode else return (@encode_key(key), @encode_value(value))
-  encode(self, key, value)
+  save_check: SaveCheck<K, V> = SaveCheck.unchecked(),
 }
 
 // Orders keys by `<`, with any that hold a NaN last. It hashes Stet's binary format with SHA-256,
 // after sorting each Map and Set.
 pub fn Config.standard<K: Ordered + Bytes<Anywhere>, V: Bytes<Anywhere>>() -> Config<K, V> {
-  var config = Config<K, V> {
+  Config<K, V> {
     is_before: is_less,
     encode_key: encoding.encode,
     encode_value: encoding.encode,
+    save_check: SaveCheck.standard(),
   }
-
-  if encoding.may_have_obstacle<K> or encoding.may_have_obstacle<V> {
-    config.save_check = SaveCheck { encode: some(encode_checked) }
-  }
-
-  config
-}
-
-// The config may have been given other encoders since it was made, and those are trusted.
-fn encode_checked<K: Bytes<Anywhere>, V: Bytes<Anywhere>>(
-  config: Config<K, V>,
-  key: K,
-  value: V,
-) -> (List<u8>, List<u8>) fails Obstacle {
-  standard_key: fn(K) -> List<u8> = encoding.encode
-  standard_value: fn(V) -> List<u8> = encoding.encode
-  key_bytes = if config.encode_key == standard_key {
-    // A key also has to keep its place among the others.
-    encoding.encode_to_save(key, loaded => {
-      not config.is_before(loaded, key) and not config.is_before(key, loaded)
-    })
-  } else {
-    config.encode_key(key)
-  }
-
-  if config.encode_value != standard_value { return (key_bytes, config.encode_value(value)) }
-  (key_bytes, encoding.encode_to_save(value, _ => true))
 }
 
 // `<` would tie a NaN with every number, and so make them all one key. A key that holds a NaN, even

@@ -9,7 +9,7 @@ pub fn decode<T: Bytes<Anywhere> + Owned>(encoded: [u8]) -> T? {
 }
 
 // Gives `read` a T's bytes in the binary format. It returns none to refuse them.
-fn read_restored<T: Bytes<Anywhere>, R: Owned>(encoded: [u8], read: fn([u8]) -> R?) -> R? {
+pub fn read_restored<T: Bytes<Anywhere>, R: Owned>(encoded: [u8], read: fn([u8]) -> R?) -> R? {
   schema = schema_for<T> else return read(encoded)
   var input = flat.Reader.new(encoded)
   root = input.next() catch _ { return none }

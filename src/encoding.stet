@@ -3,13 +3,11 @@
 // - Flat bytes have each Map and Set sorted, since a digest mustn't depend on that order.
 // - Encoded bytes go in a block. They're flat if the type has a Map or a Set, and otherwise binary.
 
-part decoding, rereading
+part decoding
 
 import bytes { Anywhere, Bytes }
-import format
 import ./binary
 import ./flat
-import ./layouts
 import ./lookalikes
 import ./parts { Malformed, Part }
 import ./schemas { Schema, Shape, schema_for }

@@ -3,7 +3,7 @@ import bytes { Anywhere, Bytes }
 import codec
 import prolly { Config, ProllyMap, Unloadable }
 import time
-import ../src/encoding
+import ../src/save_check
 import ./stores { MemoryStore, with_value }
 
 data Series is Bytes { points: Map<Int, Text> } where points.keys().is_sorted()
@@ -244,7 +244,7 @@ test "a type that can only be written still builds and saves" {
 }
 
 fn save_unread<V: Copy + Owned + Bytes<Anywhere>>(value: V) {
-  tested claim encoding.is_read_back.calls.size == 0
+  tested claim save_check.is_read_back.calls.size == 0
 
   _ = stores.store_of(with_value(value))
 }
