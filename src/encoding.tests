@@ -6,6 +6,7 @@ import time
 import type_parts { Refused }
 import ./layouts { may_hold_nan }
 import ./tree_model
+import ../tests/values { Added, ByHand, NewerCase, Older, OlderCase, kept_as }
 
 // With so few items, generated collections are often equal.
 type Few = red | green | blue
@@ -121,14 +122,11 @@ test "a Map's keys stay with their values" {
   expect encode(Map.of_pairs([(1, 2)])) != encode(Map.of_pairs([(2, 1)]))
 }
 
-data Newer is Bytes { tags: Set<Int>, shape: NewerShape, added: List<Int> }
-type NewerShape = plain | added(List<Int>)
-data Older is Bytes { tags: Set<Int>, shape: OlderShape, rest: bytes.Unknown }
-type OlderShape = plain | other(bytes.Unknown)
+type Newer = (Added<List<Int>>, NewerCase<List<Int>>)
 
 fn passed_on(in_field: [Int], in_case: [Int]) -> List<u8> {
-  newer = Newer { tags: Set(), shape: :added(in_case), added: in_field }
-  encode(bytes.try_decode<Older>(bytes.encode(newer)) else panic("an Older keeps what's new"))
+  newer: Newer = (Added { tags: Set(), added: in_field }, :added(in_case))
+  encode(kept_as<(Older, OlderCase), Newer>(newer))
 }
 
 test "fields and cases that a type only passes on are kept as they are" {
@@ -149,7 +147,7 @@ test "a Set inside JSON is refused" {
 }
 
 // If the standard config accepts a type, its bytes have all that there is to a value.
-fn expect_whole_or_refused<T: Bytes<Anywhere> + Equal + Owned>(value: T) {
+fn expect_nothing_left_out<T: Bytes<Anywhere> + Equal + Owned>(value: T) {
   _ = layouts.needs_sorting(bytes.layout<T, Anywhere>) catch _ { return }
   expect bytes.try_decode<T>(bytes.encode(value)) == value
 }
@@ -160,15 +158,15 @@ InField<T: Bytes<For>> is Bytes
 type InCase<T> = empty | holding(Int, T)
 InCase<T: Bytes<For>> is Bytes
 
-fn try_each_place<T: Bytes<Anywhere> + Equal + Owned + Copy>(part: T) {
-  expect_whole_or_refused(part)
-  expect_whole_or_refused([part])
-  expect_whole_or_refused([part].list())
-  expect_whole_or_refused((0, some(part)))
-  expect_whole_or_refused(Box.of(Frozen.of(part)))
-  expect_whole_or_refused(Map.of_pairs([(0, part)]))
-  expect_whole_or_refused(InField { part })
-  expect_whole_or_refused(InCase.holding(0, InField { part }))
+fn expect_nothing_left_out_anywhere<T: Bytes<Anywhere> + Equal + Owned + Copy>(part: T) {
+  expect_nothing_left_out(part)
+  expect_nothing_left_out([part])
+  expect_nothing_left_out([part].list())
+  expect_nothing_left_out((0, some(part)))
+  expect_nothing_left_out(Box.of(Frozen.of(part)))
+  expect_nothing_left_out(Map.of_pairs([(0, part)]))
+  expect_nothing_left_out(InField { part })
+  expect_nothing_left_out(InCase.holding(0, InField { part }))
 }
 
 data Skipping { kept: Int, lost: Int = 0 }
@@ -185,20 +183,16 @@ data OpenRecord is Bytes, Json { rest: bytes.Unknown }
 type OpenVariant = none_yet | other(bytes.Unknown)
 OpenVariant is Bytes, Json
 
-fn read_as<T: Bytes<Anywhere> + Owned, From: Bytes<Anywhere>>(value: From) -> T {
-  bytes.try_decode<T>(bytes.encode(value)) else panic("an Unknown keeps what's new")
-}
-
 test "no part of an accepted type is left out of its bytes" (skipping: Skipping, number: Int) {
-  record = read_as<OpenRecord, InField<Int>>(InField { part: number })
-  variant = read_as<OpenVariant, InCase<Int>>(:holding(0, number))
+  record = kept_as<OpenRecord, InField<Int>>(InField { part: number })
+  variant = kept_as<OpenVariant, InCase<Int>>(:holding(0, number))
   match each(0..6) {
-    0 => try_each_place(skipping)
-    1 => try_each_place([StandingIn { inner: skipping }])
-    2 => try_each_place(record)
-    3 => try_each_place(variant)
-    4 => try_each_place(json.AsText([record].list()))
-    else => try_each_place(json.AsText(variant))
+    0 => expect_nothing_left_out_anywhere(skipping)
+    1 => expect_nothing_left_out_anywhere([StandingIn { inner: skipping }])
+    2 => expect_nothing_left_out_anywhere(record)
+    3 => expect_nothing_left_out_anywhere(variant)
+    4 => expect_nothing_left_out_anywhere(json.AsText([record].list()))
+    else => expect_nothing_left_out_anywhere(json.AsText(variant))
   }
 }
 
@@ -465,17 +459,6 @@ test "types that have their own ways to be written are decoded" {
   var ordered = SortedMap<Int, List<Int>>()
   for key in [-1000, -1, 0, 256, 511, 512] { _ = ordered.put(key, sizes) }
   expect_decodes(ordered)
-}
-
-// Its layout doesn't say what it's written as.
-type ByHand<T> { inner: T }
-
-ByHand<T: Bytes<Anywhere> + Owned> is Bytes<Anywhere> {
-  fn put_to(self, edit out: bytes.Out, depth: format.Levels) { @inner.put_to(edit out, depth) }
-
-  fn get_from<I: format.Reader of bytes.In>(edit input: I, depth: format.Levels) -> ByHand<T>? {
-    ByHand { inner: try T.get_from(edit input, depth) }
-  }
 }
 
 test "a type whose line is written by hand is decoded" {

@@ -5,7 +5,7 @@ import codec
 import cursor
 import prolly { BadBlock, Config, Decoders, Digest }
 import ../src/encoding
-import ./model { Pair, Setup, SmallKey, Step }
+import ./model { Pair, Setup, SmallKey, Step, is_after, is_at_most, is_before_in_lower_case }
 import ./stores { MemoryStore, Texts, as_utf8, children_in, from_utf8, map_a, store_of, texts_of }
 
 // Returns none if the load succeeds.
@@ -56,10 +56,6 @@ test "any damage to any block is blamed on that block" {
   }
 }
 
-fn is_greater(a: Text, b: Text) -> Bool { a > b }
-fn is_at_most(a: Text, b: Text) -> Bool { a <= b }
-fn is_before_in_lower_case(a: Text, b: Text) -> Bool { a.lower_ascii() < b.lower_ascii() }
-
 fn refuse_zero(encoded: [u8]) -> Text? {
   if encoded == "0" { none } else { encoded.utf8() }
 }
@@ -69,7 +65,7 @@ fn trimmed(encoded: [u8]) -> Text? { encoded.trim().utf8() }
 test "another ordering, chunk size or decoder finds a version invalid" {
   a = map_a()
   store = store_of(a)
-  expect fault_of(store, a.digest, Config { ..as_utf8, is_before: is_greater }) is some(:invalid(_))
+  expect fault_of(store, a.digest, Config { ..as_utf8, is_before: is_after }) is some(:invalid(_))
   expect fault_of(store, a.digest, Config { ..as_utf8, chunk_size: 4 }) is some(:invalid(_))
 
   decoders = Decoders { ..from_utf8, decode_value: refuse_zero }

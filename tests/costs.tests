@@ -13,11 +13,11 @@ const size = 4096
 const levels = 7
 
 // The keys are even, so that others fit between them.
-fn filled_with(value: Int) -> Numbers {
+fn even_keys_with(value: Int) -> Numbers {
   Numbers.of_pairs(config, List.filled_by(size, at => (2 * at, value)))
 }
 
-fn with_value(take map: Numbers, key: Int, value: Int) -> Numbers {
+fn after_put(take map: Numbers, key: Int, value: Int) -> Numbers {
   map.put(key, value)
   map
 }
@@ -39,7 +39,7 @@ type Job =
 fn Job.run(self) -> Int {
   match self {
     :get(map, key) => Int(map.has(key))
-    :put(map, key) => with_value(map, key, 1).size
+    :put(map, key) => after_put(map, key, 1).size
     :remove(map, key) => {
       var edited = copy map
       edited.remove(key)
@@ -50,7 +50,7 @@ fn Job.run(self) -> Int {
       edited.remove_range(range)
       edited.size
     }
-    :build => filled_with(0).size
+    :build => even_keys_with(0).size
     :apply(map, changes) => {
       var edited = copy map
       edited.apply(changes)
@@ -88,12 +88,12 @@ fn expect_cost(limit: Work, answer: Int, job_for: fn(Int) -> Job) {
 }
 
 test "a lookup goes down one path" {
-  map = filled_with(0)
+  map = even_keys_with(0)
   expect_cost(Work { searched: levels }, 1, key => :get(map, key))
 }
 
 test "an edit hashes one path, and goes down a few" {
-  map = filled_with(0)
+  map = even_keys_with(0)
   limit = Work { searched: 5 * levels, hashed: 2 * levels }
   expect_cost(limit, size, key => :put(map, key))
   expect_cost(limit, size + 1, key => :put(map, key + 1))
@@ -101,7 +101,7 @@ test "an edit hashes one path, and goes down a few" {
 }
 
 test "removing a range hashes one path, however many entries go" {
-  map = filled_with(0)
+  map = even_keys_with(0)
   limit = Work { hashed: levels, opened: 2 * levels }
   count = each(1, 10, 1000, 4000)
   for first in 0..=size - count by 83 {
@@ -113,14 +113,14 @@ test "removing a range hashes one path, however many entries go" {
 }
 
 test "removing an empty or backward range hashes nothing" {
-  map = filled_with(0)
+  map = even_keys_with(0)
   limit = Work { opened: 2 * levels }
   expect_cost(limit, size, key => :remove_range(map, KeyRange.half_open(key + 1, key + 2)))
   expect_cost(limit, size, key => :remove_range(map, KeyRange.half_open(key + 1000, key)))
 }
 
 test "a batch of edits hashes each chunk once" {
-  (zeros, ones) = (filled_with(0), filled_with(1))
+  (zeros, ones) = (even_keys_with(0), even_keys_with(1))
 
   // A new map starts by hashing its empty leaf.
   limit = Work { searched: 5 * levels * size, hashed: zeros.chunks().size + 1 }
@@ -130,7 +130,7 @@ test "a batch of edits hashes each chunk once" {
 }
 
 test "a scan only opens the chunks on the way to what it gives" {
-  map = filled_with(0)
+  map = even_keys_with(0)
   limit = Work { opened: 2 * levels }
   for direction in Direction.all {
     expect_cost(limit, 2, key => :scan(map, KeyRange.half_open(key, key + 3), direction))
@@ -141,18 +141,18 @@ test "a scan only opens the chunks on the way to what it gives" {
 }
 
 test "a diff opens a few paths for a change, even if they were built apart" {
-  (map, twin) = (filled_with(0), filled_with(0))
+  (map, twin) = (even_keys_with(0), even_keys_with(0))
   expect_cost(Work {}, 0, _ => :diff(map, twin, KeyRange {}))
 
   // An odd key is a new one, which may split its path in two.
   offset = each(0, 1)
   limit = Work { opened: (2 + offset) * levels }
-  expect_cost(limit, 1, key => :diff(map, with_value(twin, key + offset, 1), KeyRange {}))
-  expect_cost(limit, 1, key => :diff(with_value(twin, key + offset, 1), map, KeyRange {}))
+  expect_cost(limit, 1, key => :diff(map, after_put(twin, key + offset, 1), KeyRange {}))
+  expect_cost(limit, 1, key => :diff(after_put(twin, key + offset, 1), map, KeyRange {}))
 }
 
 test "a range diff pays nothing for the changes outside its range" {
-  (zeros, ones) = (filled_with(0), filled_with(1))
+  (zeros, ones) = (even_keys_with(0), even_keys_with(1))
   odd_keys = Numbers.of_pairs(config, List.filled_by(size, at => (2 * at + 1, 0)))
 
   // In each map, it goes down to both ends of the range.
@@ -163,18 +163,18 @@ test "a range diff pays nothing for the changes outside its range" {
 
 test "a range diff skips what's shared inside a wide range" {
   range = KeyRange.half_open(size / 2, 3 * size / 2)
-  zeros = filled_with(0)
-  var others = filled_with(1)
+  zeros = even_keys_with(0)
+  var others = even_keys_with(1)
   for entry in zeros.scan(range) { others.put(entry.key, 0) }
 
   // In each map, it goes down to both ends of the range and to the change.
   limit = Work { opened: 6 * levels }
-  expect_cost(limit, 1, key => :diff(zeros, with_value(others, size / 2 + key % size, 1), range))
+  expect_cost(limit, 1, key => :diff(zeros, after_put(others, size / 2 + key % size, 1), range))
 }
 
 test "a merge only pays for the side that has fewer changes" {
-  (base, rewritten) = (filled_with(0), filled_with(1))
+  (base, rewritten) = (even_keys_with(0), even_keys_with(1))
   limit = Work { searched: 5 * levels, hashed: 2 * levels, opened: 10 * levels }
-  expect_cost(limit, size + 1, key => :merge(base, rewritten, with_value(base, key + 1, 2)))
-  expect_cost(limit, size + 1, key => :merge(base, with_value(base, key + 1, 2), rewritten))
+  expect_cost(limit, size + 1, key => :merge(base, rewritten, after_put(base, key + 1, 2)))
+  expect_cost(limit, size + 1, key => :merge(base, after_put(base, key + 1, 2), rewritten))
 }

@@ -1,9 +1,9 @@
 // What an older type keeps without knowing it never comes back as other data with no error.
 import bytes { Anywhere, Bytes }
 import prolly { Config, Unloadable }
-import ./stores { ByHand, MemoryStore, with_value }
+import ./stores { MemoryStore, with_value }
+import ./values { Added, ByHand, NewerCase, Older, OlderCase, kept_as, passed_on_as }
 
-data Older is Bytes { tags: Set<Int>, rest: bytes.Unknown }
 data Newer is Bytes { tags: Set<Int>, people: Set<Text>, props: Map<Text, Text> }
 data Simple is Bytes { tags: Set<Int>, name: Text, count: Int }
 
@@ -25,10 +25,6 @@ fn saved_and_loaded_as<To: Copy + Owned + Bytes<Anywhere>, From: Copy + Owned + 
   loaded.get(0)
 }
 
-fn passed_on_as<To: Owned + Bytes<Anywhere>, From: Bytes<Anywhere>>(value: From) -> To? {
-  bytes.try_decode<To>(bytes.encode(value))
-}
-
 fn newer() -> Newer {
   Newer {
     tags: Set.of([1]),
@@ -48,26 +44,17 @@ test "an older type loads a text and a number that it doesn't know" {
 }
 
 test "an older type saves and loads a Set and a Map that it was passed" {
-  passed = passed_on_as<Older, Newer>(newer()) else panic("it keeps what's new")
+  passed = kept_as<Older, Newer>(newer())
   expect saved_and_loaded_as<Older, Older>(passed) is some(older)
     and passed_on_as<Newer, Older>(older) == newer()
 }
-
-data Added<T> { tags: Set<Int>, added: T }
-Added<T: Bytes<For>> is Bytes
-
-type OlderCase = plain(Set<Int>) | other(bytes.Unknown)
-OlderCase is Bytes
-
-type NewerCase<T> = plain(Set<Int>) | added(T)
-NewerCase<T: Bytes<For>> is Bytes
 
 // A value may be saved by either build and loaded by either. Returns whether it came through when
 // the newer build saved it and the older loaded it.
 fn try_each_route<Old: Copy + Owned + Bytes<Anywhere>, New: Copy + Owned + Equal + Bytes<Anywhere>>(
   value: New,
 ) -> Bool {
-  passed = passed_on_as<Old, New>(value) else panic("it keeps what's new")
+  passed = kept_as<Old, New>(value)
   rolled_back = saved_and_loaded_as<Old, New>(value)
   for loaded in [rolled_back, saved_and_loaded_as<Old, Old>(passed)] {
     if loaded is some(older) { expect passed_on_as<New, Old>(older) == value }
@@ -133,7 +120,7 @@ test "whatever is kept, and wherever, comes through whole or is refused" (words:
 // Saved, this would be just the block of a newer record that has "ann".
 test "an older type refuses to save a text that the newer one would load as another" {
   added = Added<Set<Text>> { tags: Set(), added: Set.of([Text(Word.item.text)]) }
-  passed = passed_on_as<Older, Added<Set<Text>>>(added) else panic("it keeps what's new")
+  passed = kept_as<Older, Added<Set<Text>>>(added)
   var store = MemoryStore {}
   expect with_value(passed).save(edit store) fails Unloadable { key: 0, obstacle: :kept_lookalike }
 }

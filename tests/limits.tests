@@ -2,7 +2,8 @@
 import bytes { Bytes }
 import json
 import prolly { Config, ProllyMap }
-import ./stores { ByHand, reloaded, store_of, with_value }
+import ./stores { reloaded, store_of, with_value }
+import ./values { Added, ByHand, Older, kept_as, passed_on_as }
 
 fn nested(levels: Int) -> json.Tree {
   var tree: json.Tree = :null
@@ -27,15 +28,14 @@ test "handwritten lists and tuples of numbers don't load together beside a Set" 
   expect reloaded(with_value((both, Set.of([1])))) fails :invalid(_)
 }
 
-data Newer is Bytes { tags: Set<Int>, added: List<Int> }
-data Older is Bytes { tags: Set<Int>, rest: bytes.Unknown }
+type Newer = Added<List<Int>>
 
 test "a list of numbers that an Unknown keeps beside a Set comes back as a tuple" {
   newer = Newer { tags: Set.of([1]), added: [1000, 2000] }
-  saved = with_value(bytes.try_decode<Older>(bytes.encode(newer)) else panic("it's kept"))
+  saved = with_value(kept_as<Older, Newer>(newer))
   loaded = reloaded(saved)
   expect loaded.digest == saved.digest
-  expect loaded.get(0) is some(older) and bytes.try_decode<Newer>(bytes.encode(older)) is none
+  expect loaded.get(0) is some(older) and passed_on_as<Newer, Older>(older) is none
 
   store = store_of(loaded)
   config = Config<Int, Newer>.standard()

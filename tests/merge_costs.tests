@@ -36,10 +36,10 @@ fn expect_cheap_merge<K: Copy + Owned + Equal>(
 ) {
   levels = [sides.base, sides.ours, sides.theirs].map(map => map.chunks()[0].level + 1)
   path_chunks = (differences + 1) * max(levels[0], max(levels[1], levels[2]))
-  expect_within(path_chunks, paths_opened * path_chunks, sides, answer, expected)
+  expect_merge_within(path_chunks, paths_opened * path_chunks, sides, answer, expected)
 }
 
-fn expect_within<K: Copy + Owned + Equal>(
+fn expect_merge_within<K: Copy + Owned + Equal>(
   path_chunks: Int,
   most_opened: Int,
   sides: Sides<K>,

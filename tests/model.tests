@@ -191,4 +191,8 @@ pub fn ignoring_case() -> Config<Text, Int> {
   Config<Text, Int> { ..Config.standard(), is_before: is_before_in_lower_case, chunk_size: 2 }
 }
 
-fn is_before_in_lower_case(a: Text, b: Text) -> Bool { a.lower_ascii() < b.lower_ascii() }
+pub fn is_before_in_lower_case(a: Text, b: Text) -> Bool { a.lower_ascii() < b.lower_ascii() }
+pub fn is_after(a: Text, b: Text) -> Bool { a > b }
+
+// This isn't strict, so a map has to refuse it.
+pub fn is_at_most(a: Text, b: Text) -> Bool { a <= b }

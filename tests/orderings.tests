@@ -3,7 +3,7 @@ import prolly { Change, Config, Entry, Mismatch, ProllyMap }
 import runtime
 import sim
 import tasks
-import ./model { Ordering, Pair, Setup, SmallKey, Step }
+import ./model { Ordering, Pair, Setup, SmallKey, Step, is_after, is_at_most }
 
 const refusal = "`is_before` has to be strict, like `<` and unlike `<=`"
 
@@ -14,9 +14,7 @@ fn panic_of<E: Copy>(work: concurrent fn() fails E) -> Text? fails E {
   none
 }
 
-fn is_at_most(a: Text, b: Text) -> Bool { a <= b }
 fn is_at_least(a: Text, b: Text) -> Bool { a >= b }
-fn is_greater(a: Text, b: Text) -> Bool { a > b }
 
 test "an ordering like <= is refused as soon as a key would be stored" {
   var config = Config<Text, Int> { ..Config.standard(), is_before: is_at_most }
@@ -37,7 +35,7 @@ test "an ordering like <= is refused as soon as a key would be stored" {
 }
 
 test "an ordering like > is accepted" {
-  var map = ProllyMap.new(Config<Text, Int> { ..Config.standard(), is_before: is_greater })
+  var map = ProllyMap.new(Config<Text, Int> { ..Config.standard(), is_before: is_after })
   map.put("a", 1)
   map.put("b", 2)
   map.put("a", 3)

@@ -1,5 +1,8 @@
 import prolly { Bound, Change, Config, KeyRange, ProllyMap }
-import ./model { Edge, Ordering, Pair, Setup, SmallRange, Step, expect_agreement }
+import ./model {
+  Edge, Ordering, Pair, Setup, SmallRange, Step, expect_agreement, is_after,
+  is_before_in_lower_case,
+}
 import ./stores { Texts, as_utf8, map_a, store_of }
 
 const letters: List<Text> = ["a", "b", "c", "d", "e"]
@@ -64,8 +67,6 @@ test "a range with no bounds empties the map, which keeps its config" {
     == first.scan(closed("b", "e")).map(entry => Change<Text, Text>.removed(entry))
 }
 
-fn is_after(a: Text, b: Text) -> Bool { a > b }
-
 test "a removal follows the user's ordering" {
   map = map_of(letters, Config { ..as_utf8, is_before: is_after })
   expect_removal(map, closed("d", "b"), 3, ["e", "a"])
@@ -73,7 +74,7 @@ test "a removal follows the user's ordering" {
 }
 
 test "a key that ties with an end counts as that end" {
-  config = Config { ..as_utf8, is_before: model.ignoring_case().is_before }
+  config = Config { ..as_utf8, is_before: is_before_in_lower_case }
   map = map_of(["Apple", "banana", "cherry", "Date"], config)
   expect_removal(map, KeyRange.half_open("BANANA", "date"), 2, ["Apple", "Date"])
 }

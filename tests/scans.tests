@@ -1,5 +1,5 @@
 import prolly { Config, Entry, KeyRange, ProllyMap }
-import ./model { Ordering, Pair, Setup, SmallRange, Step }
+import ./model { Ordering, Pair, Setup, SmallRange, Step, is_after }
 
 fn expect_scans(pair: Pair, range: SmallRange) {
   expected = model.entries_of(pair.model).filter(entry => range.has(entry.key, pair.ordering))
@@ -24,8 +24,6 @@ test "a range may start and end on any key or between two, and may be backward" 
     for high in edges { expect_scans(pair, SmallRange { low, high }) }
   }
 }
-
-fn is_after(a: Text, b: Text) -> Bool { a > b }
 
 test "a scan follows the user's ordering" {
   config = Config<Text, Int> { ..Config.standard(), is_before: is_after }

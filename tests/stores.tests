@@ -1,6 +1,5 @@
 // A store in memory, and the maps that the tests of saving and loading share.
 import bytes { Anywhere, Bytes }
-import format
 import prolly { Config, Decoders, Digest, ProllyMap, Store }
 import ./model { Pair }
 
@@ -56,17 +55,6 @@ pub fn reloaded<V: Copy + Owned + Bytes<Anywhere>>(map: ProllyMap<Int, V>) -> Pr
 
 pub fn with_value<V: Copy + Owned + Bytes<Anywhere>>(value: V) -> ProllyMap<Int, V> {
   ProllyMap.of_pairs(Config.standard(), [(0, value)])
-}
-
-// Its layout doesn't say what it's written as.
-pub data ByHand<T> { inner: T }
-
-pub ByHand<T: Bytes<Anywhere> + Owned> is Bytes<Anywhere> {
-  fn put_to(self, edit out: bytes.Out, depth: format.Levels) { @inner.put_to(edit out, depth) }
-
-  fn get_from<I: format.Reader of bytes.In>(edit input: I, depth: format.Levels) -> ByHand<T>? {
-    ByHand { inner: try T.get_from(edit input, depth) }
-  }
 }
 
 // The digests that a block lists, going by the layout in README.md.

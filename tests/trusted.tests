@@ -3,7 +3,8 @@ import bytes { Anywhere, Bytes }
 import format
 import json { AsText }
 import prolly { Config, ProllyMap }
-import ./stores { ByHand, reloaded, with_value }
+import ./stores { reloaded, with_value }
+import ./values { ByHand }
 
 data Card<T> { task: T }
 Card<T: Bytes<For>> is Bytes
