@@ -15,7 +15,7 @@ fn fault_of(
   config: Config<Text, Text> = as_utf8,
   at_hand: Texts? = none,
 ) -> BadBlock? {
-  _ = store.load(digest, config, at_hand) catch BadBlock(fault) { return fault }
+  _ = store.load_texts(digest, config, at_hand) catch BadBlock(fault) { return fault }
   none
 }
 
@@ -26,12 +26,12 @@ test "a leaf that's deleted, emptied, cut or replaced is named" {
   leaf = leaves[each(0, 100, leaves.size - 1)].digest
   block = store.blocks.swap_remove(leaf) else panic("it was saved")
   expect fault_of(store, a.digest) == :missing(leaf)
-  expect store.load(a.digest, at_hand: a).map == a
+  expect store.load_texts(a.digest, at_hand: a).map == a
 
   for damaged in [block[..0], block[..block.size / 2], store_of(a).blocks[leaves[1].digest]] {
     store.blocks[leaf] = damaged
     expect fault_of(store, a.digest) == :invalid(leaf)
-    expect store.load(a.digest, at_hand: a).map == a
+    expect store.load_texts(a.digest, at_hand: a).map == a
   }
 }
 
@@ -69,12 +69,7 @@ test "another ordering, chunk size or decoder finds a version invalid" {
   expect fault_of(store, a.digest, Config { ..as_utf8, chunk_size: 4 }) is some(:invalid(_))
 
   decoders = Decoders { ..from_utf8, decode_value: refuse_zero }
-  expect prolly.load_with(
-    as_utf8,
-    decoders,
-    a.digest,
-    digest => store.blocks.get(digest),
-  ) fails :invalid(_)
+  expect store.load_texts(a.digest, decoders: decoders) fails :invalid(_)
 }
 
 test "keys that the ordering ties are invalid" {
@@ -176,13 +171,7 @@ test "no part of a leaf reaches a decoder unless all of it matches the digest" (
   root = each(leaf, forge_branch(edit store, [leaf]))
   decoders = Decoders { decode_key: unwanted, decode_value: unwanted }
   at_hand = each(none, some(Texts.of_pairs(as_utf8, [("egg", "1")])))
-  expect prolly.load_with(
-    as_utf8,
-    decoders,
-    root,
-    digest => store.blocks.get(digest),
-    at_hand,
-  ) fails :invalid(_)
+  expect store.load_texts(root, at_hand: at_hand, decoders: decoders) fails :invalid(_)
 }
 
 test "spare levels above a root are invalid, however many" {
@@ -268,7 +257,7 @@ test "of all the ways to cut some keys, only the map's own loads" (
       var store = MemoryStore {}
       root = forge_tree(edit store, ranked, height, map.config)
       if root == map.digest {
-        expect store.load(root, map.config, at_hand).map == map
+        expect store.load_texts(root, map.config, at_hand).map == map
       } else {
         expect fault_of(store, root, map.config, at_hand) is some(:invalid(_))
       }

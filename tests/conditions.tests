@@ -12,11 +12,8 @@ fn series(first: Int, second: Int) -> Series {
   Series { points: Map.of_pairs([(first, "a"), (second, "b")]) }
 }
 
-fn expect_loads<K: Copy + Owned + Bytes<Anywhere>, V: Copy + Owned + Bytes<Anywhere>>(
-  map: ProllyMap<K, V>,
-  store: MemoryStore,
-) {
-  expect prolly.load(map.config, map.digest, digest => store.blocks.get(digest)).size == map.size
+fn thousand_series() -> ProllyMap<Int, Series> {
+  ProllyMap.of_pairs(Config.standard(), List.filled_by(1000, n => (Int(n), series(1, 2))))
 }
 
 // Returns false if the save is refused, and otherwise expects the version to load.
@@ -30,7 +27,7 @@ fn saves<K: Copy + Owned + Bytes<Anywhere>, V: Copy + Owned + Bytes<Anywhere>>(
     return false
   }
 
-  expect_loads(map, store)
+  expect store.load(map.digest, map.config).size == map.size
   true
 }
 
@@ -40,10 +37,7 @@ fn saves_alone<V: Copy + Owned + Bytes<Anywhere>>(value: V) -> Bool {
 }
 
 test "a series that wouldn't load is refused, and the other versions are unharmed" {
-  first = ProllyMap<Int, Series>.of_pairs(
-    Config.standard(),
-    List.filled_by(1000, n => (Int(n), series(1, 2))),
-  )
+  first = thousand_series()
   expect codec.hex(first.digest)
     == "75afec42fc92be9bd00712d021f465be8ac98ea27d81dca91b78dca28feefd0c"
   var store = MemoryStore {}, map = copy first
@@ -53,19 +47,14 @@ test "a series that wouldn't load is refused, and the other versions are unharme
   expect map.get(500) == series(20261231, 20270101)
   expect not saves(map, edit store) and not saves(map, edit store)
   expect map.save(edit store) fails Unloadable { key: 500, obstacle: :own_code }
-  expect_loads(first, store)
+  expect store.load(first.digest, first.config).size == first.size
 
   map.remove(500)
   expect saves(map, edit store) and map.size == 999
 }
 
 test "each refusal names the first key that wouldn't load, until none is left" {
-  var store = MemoryStore {}
-  var map = ProllyMap<Int, Series>.of_pairs(
-    Config.standard(),
-    List.filled_by(1000, n => (Int(n), series(1, 2))),
-  )
-
+  var store = MemoryStore {}, map = thousand_series()
   map.put(700, series(511, 512))
   map.put(300, series(511, 512))
   expect map.save(edit store) fails Unloadable { key: 300, obstacle: :own_code }
@@ -97,11 +86,7 @@ fn expect_refused_just_if_lost<V: Copy + Owned + Bytes<Anywhere>>(value: V) {
   }
 
   map = ProllyMap.of_pairs(unchecked, [(0, value)])
-  store = stores.store_of(map)
-  loaded = some(prolly.load(config, map.digest, digest => store.blocks.get(digest))) catch _ {
-    none
-  }
-
+  loaded = some(stores.store_of(map).load(map.digest, config)) catch _ { none }
   expect saves_alone(value) == (loaded is not none)
 }
 
@@ -209,7 +194,7 @@ test "each key of a version that's saved is found once it's loaded" (lists: List
   map = ProllyMap.of_pairs(config, List.filled_by(keys.size, at => (keys[at], Int(at))))
   var store = MemoryStore {}
   if saves(map, edit store) {
-    loaded = prolly.load(config, map.digest, digest => store.blocks.get(digest))
+    loaded = store.load(map.digest, config)
     expect keys.all(key => loaded.has(key))
   } else {
     expect keys.any(key => key.steps.size > 1)

@@ -14,14 +14,7 @@ fn saved_and_loaded_as<To: Copy + Owned + Bytes<Anywhere>, From: Copy + Owned + 
   saved = with_value(value)
   var store = MemoryStore {}
   saved.save(edit store) catch _ { return none }
-  loaded = prolly.load(
-    Config<Int, To>.standard(),
-    saved.digest,
-    digest => store.blocks.get(digest),
-  ) catch _ {
-    return none
-  }
-
+  loaded = store.load(saved.digest, Config<Int, To>.standard()) catch _ { return none }
   loaded.get(0)
 }
 

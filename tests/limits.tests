@@ -19,7 +19,7 @@ test "one JSON tree that's over 100 levels deep keeps its whole version from loa
   map.put(0, nested(101))
   store = store_of(map)
   expect store.blocks.size == map.chunks().size and store.has_no_gap()
-  expect prolly.load(map.config, map.digest, digest => store.blocks.get(digest)) fails :invalid(_)
+  expect store.load(map.digest, map.config) fails :invalid(_)
 }
 
 test "handwritten lists and tuples of numbers don't load together beside a Set" {
@@ -39,7 +39,7 @@ test "a list of numbers that an Unknown keeps beside a Set comes back as a tuple
 
   store = store_of(loaded)
   config = Config<Int, Newer>.standard()
-  expect prolly.load(config, saved.digest, digest => store.blocks.get(digest)).get(0) == newer
+  expect store.load(saved.digest, config).get(0) == newer
 }
 
 test "lists of records that an Unknown keeps 500 deep don't load beside a Set" {
@@ -58,16 +58,15 @@ test "a type with a new field can't load earlier versions, but their entries can
   saved = with_value(Note { title: "tea" })
   var store = store_of(saved)
   config = Config<Int, StarredNote>.standard()
-  expect prolly.load(config, saved.digest, digest => store.blocks.get(digest)) fails :invalid(_)
+  expect store.load(saved.digest, config) fails :invalid(_)
 
-  older = prolly.load(saved.config, saved.digest, digest => store.blocks.get(digest))
+  older = store.load(saved.digest, saved.config)
   pairs = older.scan().map(entry => (entry.key, StarredNote { title: entry.value.title }))
   moved = ProllyMap.of_pairs(config, pairs)
   expect older == saved and moved.digest != saved.digest
 
   store.add(moved)
-  expect prolly.load(config, moved.digest, digest => store.blocks.get(digest)).get(0)
-    == StarredNote { title: "tea", stars: 0 }
+  expect store.load(moved.digest, config).get(0) == StarredNote { title: "tea", stars: 0 }
 }
 
 test "a RawJson loads without its whitespace" {

@@ -12,7 +12,7 @@ test "each version in a store loads" {
   versions = [Texts.new(as_utf8), map_a(), map_b()]
   var store = MemoryStore {}
   for map in versions { store.add(map) }
-  for map in versions { expect store.load(map.digest).map == map }
+  for map in versions { expect store.load_texts(map.digest).map == map }
 }
 
 type Steps = List<Step> where it.size <= 32
@@ -24,7 +24,7 @@ test "a loaded map is the one that was saved, and can be edited like it" (
 ) {
   pair = Pair.of(setup.config(), steps)
   (saved, edited) = (texts_of(pair), texts_of(pair.after(more)))
-  var map = store_of(saved).load(saved.digest, saved.config).map
+  var map = store_of(saved).load_texts(saved.digest, saved.config).map
   expect map == saved and map.chunks() == saved.chunks() and map.size == pair.model.size
 
   map.apply(saved.diff(edited).list())
@@ -49,16 +49,16 @@ test "with a map at hand, one change reads one path" {
   (a, b) = (map_a(), map_b())
   var store = store_of(a)
   store.add(b)
-  loaded = store.load(b.digest, at_hand: a)
+  loaded = store.load_texts(b.digest, at_hand: a)
   expect loaded.map == b and loaded.reads.size == 4
-  expect store.load(a.digest, at_hand: a).reads.is_empty()
+  expect store.load_texts(a.digest, at_hand: a).reads.is_empty()
 }
 
 test "a second device catches up, merges and saves" {
   (a, b) = (map_a(), map_b())
   var store = store_of(b), c = copy a
   c.remove("n2000")
-  loaded = store.load(b.digest, at_hand: c)
+  loaded = store.load_texts(b.digest, at_hand: c)
   expect loaded.reads.size == 7
 
   merged = prolly.merge(a, c, loaded.map, _ => panic("the edits don't conflict"))
@@ -79,7 +79,7 @@ test "a map at hand with another config fails the load before any read" {
 }
 
 fn expect_catches_up(at_hand: Texts, saved: Texts) {
-  loaded = store_of(saved).load(saved.digest, saved.config, at_hand)
+  loaded = store_of(saved).load_texts(saved.digest, saved.config, at_hand)
   expect loaded.map == saved
   expect loaded.reads == digests_of(saved).difference(digests_of(at_hand))
 }
@@ -107,7 +107,7 @@ fn expect_cheap(edit store: MemoryStore, at_hand: Texts, edited: Texts) {
 
   store.add(edited)
   expect store.questions <= 2 * 4 * 16
-  expect store.load(edited.digest, at_hand: at_hand).map.size == edited.size
+  expect store.load_texts(edited.digest, at_hand: at_hand).map.size == edited.size
 }
 
 test "saving and loading one change only works on a few paths" {
@@ -131,12 +131,7 @@ test "the standard encoders need no decoders, under any ordering" (
   newer = older.after(more)
   store = store_of(newer.map)
   for at_hand in [none, some(older.map)] {
-    map = prolly.load(
-      newer.map.config,
-      newer.map.digest,
-      digest => store.blocks.get(digest),
-      at_hand,
-    )
+    map = store.load(newer.map.digest, newer.map.config, at_hand)
     expect map == newer.map and map.chunks() == model.chunks_of(newer.model, map.config)
   }
 }
@@ -159,7 +154,7 @@ test "the standard config loads odd floats, Sets and Maps" {
   tags: List<Text> = ["work", "home", "someday"]
   saved = notes_with(tags)
   var store = store_of(saved)
-  map = prolly.load(saved.config, saved.digest, digest => store.blocks.get(digest))
+  map = store.load(saved.digest, saved.config)
   expect map.digest == saved.digest
   expect map.scan().map(entry => entry.value) == saved.scan().map(entry => entry.value)
   expect map.scan().first()?.key.bits() == (-0.0).bits()

@@ -93,7 +93,7 @@ test "a wide removal shows in a diff as just those entries, and saves and loads"
 
   var store = store_of(before)
   store.add(map)
-  expect store.load(map.digest).map == map
+  expect store.load_texts(map.digest).map == map
 }
 
 test "removals among other edits leave each version in the tree that's built from its entries" (

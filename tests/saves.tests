@@ -47,7 +47,7 @@ test "a save fails with the store's error, and the next one writes the rest" {
 
   store.failing_write = none
   expect store.add(a) == 199
-  expect store.load(a.digest).map == a
+  expect store.load_texts(a.digest).map == a
 }
 
 type Call = Int where 1 <= it <= 40
@@ -117,7 +117,7 @@ test "saves that share a store at the same time each leave their map whole" (
       var device = Device { delay: Duration.from_ms(turn.delay) }
       map.save(edit device)
       store = Shelf.contents()
-      expect prolly.load(map.config, map.digest, digest => store.blocks.get(digest)) == map
+      expect store.load(map.digest, map.config) == map
     })
   }
 }
@@ -131,15 +131,15 @@ test "deleting as README.md says keeps the other versions, and never leaves a ga
   expect store.add(unfinished) fails Outage {}
   store.failing_write = none
 
-  kept = digests_of(store.load(b.digest).map)
+  kept = digests_of(store.load_texts(b.digest).map)
   while store.blocks.size > kept.size {
     listed = Set.of(store.blocks.values().flat_map(block => stores.children_in(block)))
     store.blocks.retain((digest, _) => kept.has(digest) or listed.has(digest))
-    expect store.has_no_gap() and store.load(b.digest).map == b
+    expect store.has_no_gap() and store.load_texts(b.digest).map == b
   }
 
   store.add(unfinished)
-  expect store.load(unfinished.digest).map == unfinished
+  expect store.load_texts(unfinished.digest).map == unfinished
 }
 
 test "a save only mends a missing block once the branches above it have gone too" {
@@ -153,13 +153,11 @@ test "a save only mends a missing block once the branches above it have gone too
 
   _ = store.blocks.swap_remove(leaf)
   expect store.add(map) == 0
-  expect prolly.load(map.config, root, digest => store.blocks.get(digest)) fails BadBlock.missing(
-    leaf
-  )
+  expect store.load(root, map.config) fails BadBlock.missing(leaf)
 
   for digest in [root, branch] { _ = store.blocks.swap_remove(digest) }
   expect store.add(map) == 3
-  expect prolly.load(map.config, root, digest => store.blocks.get(digest)) == map
+  expect store.load(root, map.config) == map
 }
 
 // Keys get their usual ranks, but all chunks have one digest.

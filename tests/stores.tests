@@ -48,9 +48,18 @@ pub fn store_of<K: Copy + Owned, V: Copy + Owned>(map: ProllyMap<K, V>) -> Memor
   store
 }
 
+// Loads a version whose config has the standard encoders.
+pub fn MemoryStore.load<K: Copy + Owned + Bytes<Anywhere>, V: Copy + Owned + Bytes<Anywhere>>(
+  self,
+  digest: Digest,
+  config: Config<K, V>,
+  at_hand: ProllyMap<K, V>? = none,
+) -> ProllyMap<K, V> {
+  prolly.load(config, digest, wanted => @blocks.get(wanted), at_hand)
+}
+
 pub fn reloaded<V: Copy + Owned + Bytes<Anywhere>>(map: ProllyMap<Int, V>) -> ProllyMap<Int, V> {
-  store = store_of(map)
-  prolly.load(map.config, map.digest, digest => store.blocks.get(digest))
+  store_of(map).load(map.digest, map.config)
 }
 
 pub fn with_value<V: Copy + Owned + Bytes<Anywhere>>(value: V) -> ProllyMap<Int, V> {
@@ -89,14 +98,15 @@ pub fn map_b() -> Texts { Texts.of_pairs(as_utf8, pairs_of_a() + [("n7", "1")]) 
 pub data Loaded { map: Texts, reads: Set<Digest> }
 
 // It fails the test that reads a block twice.
-pub fn MemoryStore.load(
+pub fn MemoryStore.load_texts(
   self,
   digest: Digest,
   config: Config<Text, Text> = as_utf8,
   at_hand: Texts? = none,
+  decoders: Decoders<Text, Text> = from_utf8,
 ) -> Loaded {
   var reads = Set<Digest>()
-  map = prolly.load_with(config, from_utf8, digest, wanted => {
+  map = prolly.load_with(config, decoders, digest, wanted => {
     expect reads.add(wanted)
     @blocks.get(wanted)
   }, at_hand)
