@@ -5,7 +5,7 @@ import sorted { SortedMap }
 import time
 import type_parts { Refused }
 import ./layouts { may_hold_nan }
-import ./tree_model
+import ./encoder_model
 import ../tests/values { Added, ByHand, NewerCase, Older, OlderCase, kept_as }
 
 // With so few items, generated collections are often equal.
@@ -322,7 +322,9 @@ test "only a type that's sure to have no float skips the test for a NaN" {
   expect not (may_hold_nan<Text> or may_hold_nan<(Int, List<Text>)> or may_hold_nan<Named>)
 }
 
-fn expect_as_ever<T: Bytes<Anywhere>>(value: T) { expect encode(value) == tree_model.encode(value) }
+fn expect_as_ever<T: Bytes<Anywhere>>(value: T) {
+  expect encode(value) == encoder_model.encode(value)
+}
 
 test "a Set or a Map is written as it always was" (
   members: List<Few>,
@@ -343,7 +345,7 @@ fn expect_read_as_a_tree(binary_bytes: [u8]) {
   }
 
   written = if sorter.input.is_at_end() { some(out) } else { none }
-  expect written == Tree.read(binary_bytes).map(tree => tree_model.flatten(tree))
+  expect written == Tree.read(binary_bytes).map(tree => encoder_model.flatten(tree))
 }
 
 // Each kind of value, with counts that take up the header and more, and the ends of each width.

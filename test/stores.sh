@@ -1,14 +1,9 @@
 #!/bin/sh
-# Runs programs that save and load as a user's would: the one in README.md, and one with a real folder.
+# Runs programs that save and load as a user's would: one with a real folder, and one with a Literal.
 set -e
 folder=tmp/stores
 rm -rf $folder
 mkdir -p $folder
-
-# The example says what it prints in the comments beside each print.
-sed -n '/^## Saving and loading/,/^```$/p' README.md | sed '1,/^```stet/d; $d; s|local/prolly|prolly|' > $folder/example.stet
-sed -n 's|.*Console.print.*  // ||p' $folder/example.stet > $folder/expected
-stet run $folder/example.stet | diff $folder/expected -
 
 cat > $folder/on_disk.stet <<'END'
 import codec

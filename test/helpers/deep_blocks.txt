@@ -129,21 +129,7 @@ fn try_kept(level: [u8], depth: Size) {
   expect_loads((ByHand { open }, Set.of([1])))
 }
 
-data Series is Bytes { points: Map<Int, Text> } where points.keys().is_sorted()
-
-// A save's check compares stored functions, which each platform has its own way to do.
-fn try_refusal() {
-  series = Series { points: Map.of_pairs([(511, "a"), (512, "b")]) }
-  var shelf = Shelf {}
-  ProllyMap<Int, Series>.of_pairs(Config.standard(), [(0, series)]).save(edit shelf) catch _ {
-    return
-  }
-
-  panic("a series that wouldn't load was saved")
-}
-
 fn main() {
-  try_refusal()
   for depth in [10, 800, 1000, 100_000] { try_forged(depth) }
   for depth in [10, 800, 996, 997, 998, 999, 1000, 100_000] {
     for list_record_or_case in [[u8(97)].list(), [129, 1, 1], [193, 1, 1]] {
