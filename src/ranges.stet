@@ -28,6 +28,21 @@ internal fn KeyRange.ends_before<K, V>(self, key: K, config: Config<K, V>) -> Bo
   }
 }
 
+// Finds this range's ends among some items or cuts whose keys ascend. Those from `first` up to
+// `last` are in it. If `last` is less than `first`, the range is backward.
+internal fn KeyRange.find_ends<K, V, T>(
+  self,
+  sorted: [T],
+  key_of: fn(T) -> read K,
+  config: Config<K, V>,
+) -> (Size, Size) {
+  first = sorted.partition_point(each => @starts_after(key_of(each), config))
+
+  // Starting one early is enough to show a backward range, so that a scan of one can stop.
+  start = max(first - 1, 0)
+  (first, start + sorted[start..].partition_point(each => not @ends_before(key_of(each), config)))
+}
+
 pub spec fn KeyRange.has<K: Copy + Owned, V: Copy + Owned>(
   self,
   key: K,

@@ -235,7 +235,7 @@ fn Chunk.remove_below(edit self, key: K, config: Config<K, V>) {
     @differs_only_at(key, old self, config) and @lacks(key, config)
   }
 
-  @remove_cut(key, config)
+  @digest = none
   match edit @body {
     :leaf(items) => {
       at = item_index(items, key, config)
@@ -243,30 +243,14 @@ fn Chunk.remove_below(edit self, key: K, config: Config<K, V>) {
     }
     :branch(cuts, children) => {
       at = child_index(cuts, key, config)
+      if at < cuts.size and not config.is_before(key, cuts[at]) {
+        remove_cuts(edit cuts, edit children, at, at + 1, config)
+      }
 
       // allow(may-not-terminate): each call is a level lower, and no rank is above 64.
       children.edit_value(list => list[at].remove_below(key, config))
     }
   }
-}
-
-// If `key` is one of this chunk's cuts, joins the two children that it separates.
-fn Chunk.remove_cut(edit self, key: K, config: Config<K, V>) {
-  claim @digest is none
-  claim if (old self).is_fresh(config) { @is_fresh(config) }
-  claim if (old self).is_ordered(config) {
-    @differs_only_at(key, old self, config)
-      and identical(@item_at(key, config), (old self).item_at(key, config))
-      and (@level == 0 or @cut_level(key, config) < @level)
-  }
-
-  @digest = none
-  :branch(cuts, children) = edit @body else return
-  at = child_index(cuts, key, config)
-  if at == cuts.size or config.is_before(key, cuts[at]) { return }
-  cut = cuts.edit_value(list => list.remove(at))
-  rest = children.edit_value(list => list.remove(at + 1))
-  children.edit_value(list => list[at].join(cut, rest, config))
 }
 
 // Removes the keys in a range from the tree that this is the root of.
@@ -288,46 +272,46 @@ fn Chunk.remove_range_below(edit self, range: KeyRange<K>, config: Config<K, V>)
     @differs_only_in(range, old self, config) and @lacks_range(range, config)
   }
 
-  @remove_cuts(range, config)
+  @digest = none
   match edit @body {
     :leaf(items) => {
-      first = items.partition_point(item => range.starts_after(item.entry().key, config))
-      count =
-        items[first..].partition_point(item => not range.ends_before(item.entry().key, config))
-      items.edit_value(list => list.remove_range(first, first + count))
+      (first, last) = range.find_ends(items, item => item.entry().key, config)
+      items.edit_value(list => list.remove_range(first, max(first, last)))
     }
     :branch(cuts, children) => {
-      at = cuts.partition_point(cut => range.starts_after(cut, config))
+      (first, last) = range.find_ends(cuts, cut => cut, config)
+      proof if (old self).is_ordered(config) and first < last {
+        starts_after_earlier(children[last], cuts[last - 1], cuts[first], config)
+        prove are_neighbors(children[first], cuts[first], children[last], config)
+      }
+
+      if first < last { remove_cuts(edit cuts, edit children, first, last, config) }
+      proof if (old self).is_ordered(config) {
+        spec joined = Chunk<K, V> { level: old @level, body: :branch(cuts, children) }
+        prove joined.differs_only_in(range, old self, config)
+        prove every i in 0..first { range.starts_after(cuts[i], config) }
+        prove every i in first..cuts.size { range.ends_before(cuts[i], config) }
+      }
 
       // allow(may-not-terminate): each call is a level lower, and no rank is above 64.
-      children.edit_value(list => list[at].remove_range_below(range, config))
+      children.edit_value(list => list[first].remove_range_below(range, config))
     }
   }
 }
 
-// Removes this chunk's cuts that are in the range. The children between them are wholly inside it,
-// so they're dropped unopened, and the two on either side are joined.
-fn Chunk.remove_cuts(edit self, range: KeyRange<K>, config: Config<K, V>) {
-  claim @digest is none
-  claim if (old self).is_fresh(config) { @is_fresh(config) }
-  claim if (old self).is_ordered(config) { @differs_only_in(range, old self, config) }
-  claim if (old self).is_ordered(config) and @body is :branch(cuts, _) {
-    every cut in cuts { not range.has(cut, config) }
-  }
-
-  @digest = none
-  :branch(cuts, children) = edit @body else return
-  first = cuts.partition_point(cut => range.starts_after(cut, config))
-  last = cuts.partition_point(cut => not range.ends_before(cut, config))
-  if last <= first { return }
-  (cut, rest) = (copy cuts[first], copy children[last])
-  proof if (old self).is_ordered(config) {
-    starts_after_earlier(rest, cuts[last - 1], cut, config)
-    prove are_neighbors(children[first], cut, rest, config)
-  }
-
-  cuts.edit_value(list => list.remove_range(first, last))
-  children.edit_value(list => list.remove_range(first + 1, last + 1))
+// Removes a branch's cuts from `first` up to `last`. The children between them are dropped
+// unopened, and the two on either side are joined.
+fn remove_cuts<K: Copy + Owned, V: Copy + Owned>(
+  edit cuts: Frozen<List<K>>,
+  edit children: Frozen<List<Chunk<K, V>>>,
+  first: Size,
+  last: Size,
+  config: Config<K, V>,
+) {
+  cuts.edit_value(list => list.remove_range(first + 1, last))
+  children.edit_value(list => list.remove_range(first + 1, last))
+  cut = cuts.edit_value(list => list.remove(first))
+  rest = children.edit_value(list => list.remove(first + 1))
   children.edit_value(list => list[first].join(cut, rest, config))
 }
 

@@ -122,10 +122,8 @@ internal fn Scan.open_chunk(edit self) {
 
   match chunk.body {
     :leaf(items) => {
-      first = items.partition_point(item => @range.starts_after(item.entry().key, @config))
-      rest = items[first..]
-      @items =
-        rest[..rest.partition_point(item => not @range.ends_before(item.entry().key, @config))]
+      (first, last) = @range.find_ends(items, item => item.entry().key, @config)
+      @items = items[first..max(first, last)]
       proof if (old self).has_ordered_chunks() {
         prove chunk.is_ordered(@config)
         prove every i in 0..items.size {
@@ -141,8 +139,7 @@ internal fn Scan.open_chunk(edit self) {
       }
     }
     :branch(cuts, children) => {
-      first = cuts.partition_point(cut => @range.starts_after(cut, @config))
-      last = cuts.partition_point(cut => not @range.ends_before(cut, @config))
+      (first, last) = @range.find_ends(cuts, cut => cut, @config)
       proof if (old self).has_ordered_chunks() {
         range_skips_children(chunk, cuts, children, first, last, @range, @config)
       }
