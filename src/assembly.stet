@@ -61,7 +61,7 @@ pub fn Chunk.leaf_of(
   }
 
   // This comes before any decoding, since a value may take far more memory than its bytes do.
-  digests = entries.map(encoded => some(config.entry_digest(encoded.key, encoded.value)))
+  digests = entries.map(encoded => config.entry_digest(encoded.key, encoded.value))
   if hash_digests(:leaf, digests, config) != digest { return none }
 
   var items = List<Item<K, V>>()
@@ -85,7 +85,7 @@ pub fn Chunk.leaf_of(
     items.push(Item {
       shared: Frozen.of(entry),
       rank: config.rank(encoded.key),
-      digest: digests[at] else panic("each entry has been hashed"),
+      digest: digests[at],
     })
   }
 

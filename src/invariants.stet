@@ -287,10 +287,11 @@ spec fn Chunk.is_rehash_of(self, before: Chunk<K, V>, config: Config<K, V>) -> B
 pub spec fn Chunk.is_fresh(self, config: Config<K, V>) -> Bool {
   match @body {
     :leaf(items) => @digest is none
-      or (@digest == hash_digests(:leaf, items.map(item => some(item.digest)), config)
+      or (@digest == hash_digests(:leaf, items.map(item => item.digest), config)
         and @entry_count == items.size)
     :branch(_, children) => {
-      digests = children.map(child => child.digest)
+      // The zeros never count, since a branch that has a digest has no child without one.
+      digests = children.map(child => child.digest else [0; 32])
       (@digest is none or @digest == hash_digests(:branch, digests, config))
         and (@digest is none or @entry_count == children.sum(child => child.entry_count))
         and every i in 0..children.size {

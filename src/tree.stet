@@ -371,18 +371,15 @@ fn Body.entry_count(self) -> Size {
 
 fn Body.digest(self, config: Config<K, V>) -> Digest {
   match self {
-    :leaf(items) => hash_digests(:leaf, items.map(item => some(item.digest)), config)
-    :branch(_, children) => hash_digests(:branch, children.map(child => child.digest), config)
+    :leaf(items) => hash_digests(:leaf, items.map(item => item.digest), config)
+    :branch(_, children) => hash_digests(:branch, children.map(child => child.hashed()), config)
   }
 }
 
-fn hash_digests<K, V>(kind: Kind, digests: [Digest?], config: Config<K, V>) -> Digest {
+fn hash_digests<K, V>(kind: Kind, digests: [Digest], config: Config<K, V>) -> Digest {
   var message = List<u8>()
   message.reserve(1 + 32 * digests.size)
   message.push(kind.tag)
-  for digest in digests {
-    message.extend(digest else panic("children are hashed first"))
-  }
-
+  for digest in digests { message.extend(digest) }
   config.hash(message)
 }
