@@ -1,8 +1,9 @@
 // A persistent ordered map whose tree depends only on its entries, and not on how they got there.
+// This file has its public calls. The terms that their claims use are in src/map_terms.stet.
 
 pub module
 
-part src/map_lemmas, src/saving
+part src/batches, src/map_lemmas, src/map_terms, src/saving
 
 import bytes { Anywhere, Bytes }
 import ./src/blocks
@@ -14,7 +15,6 @@ import ./src/ranges
 import ./src/save_check
 import ./src/tree { Chunk, Item }
 import ./src/walk
-import ./src/ranges
 
 pub type SaveCheck<K, V> = save_check.SaveCheck<K, V>
 
@@ -45,75 +45,6 @@ pub type ProllyMap<K: Copy + Owned, V: Copy + Owned> {
     if (old self).is_valid() { @is_valid() }
   }
   claim every pub method { identical(@config, old @config) }
-
-// True of every map whose config has a proper ordering.
-pub spec fn ProllyMap.is_valid(self) -> Bool {
-  @is_sound() and @root.digest == @digest and @size == @root.entry_count
-}
-
-// What holds between the edits of a batch, while the digests and the size are out of date.
-spec fn ProllyMap.is_sound(self) -> Bool {
-  opaque
-  @root.is_sound(@config)
-}
-
-pub spec fn ProllyMap.entries(self) -> [Entry<K, V>] { @root.items().map(item => item.entry()) }
-
-pub spec fn ProllyMap.entry_at(self, key: K) -> Entry<K, V>? {
-  (try @root.item_at(key, @config)).entry()
-}
-
-pub spec fn ProllyMap.value_at(self, key: K) -> V? { (try @entry_at(key)).value }
-
-// This map has the entries of `before`, except that `key` has `entry`.
-pub spec fn ProllyMap.is_edit_of(
-  self,
-  before: ProllyMap<K, V>,
-  key: K,
-  entry: Entry<K, V>?,
-) -> Bool {
-  every other: K {
-    if tree.ties(other, key, @config) {
-      identical(@entry_at(other), entry)
-    } else {
-      identical(@entry_at(other), before.entry_at(other))
-    }
-  }
-}
-
-// `entries` lists just what lookups find, once each and in key order, and `size` counts them.
-pub proof fn entries_are_the_contents<K: Copy + Owned, V: Copy + Owned>(map: ProllyMap<K, V>) {
-  spec entries = map.entries()
-
-  require map.is_valid()
-
-  claim map.size == entries.size
-  claim every j in 0..entries.size {
-    every i in 0..j { map.config.is_before(entries[i].key, entries[j].key) }
-  }
-
-  claim every entry in entries { identical(map.entry_at(entry.key), some(entry)) }
-  claim every key: K {
-    if map.entry_at(key) is some(found) {
-      any entry in entries { identical(entry, found) }
-    }
-  }
-
-  tree.items_are_the_contents(map.root, map.config)
-  tree.count_is_right(map.root, map.config)
-}
-
-// History independence: maps with the same config and entries have the same chunks and root digest.
-pub proof fn same_entries_same_tree<K: Copy + Owned, V: Copy + Owned>(
-  a: ProllyMap<K, V>,
-  b: ProllyMap<K, V>,
-) {
-  require a.is_valid(), b.is_valid(), identical(a.config, b.config)
-  require every key: K { identical(a.entry_at(key), b.entry_at(key)) }
-  claim a.digest == b.digest and a.root.has_chunks_of(b.root)
-
-  tree.canonical_trees_match(a.root, b.root, a.config)
-}
 
 // `==` compares configs and entries in full, and trusts no digest.
 ProllyMap is Equal
@@ -153,17 +84,6 @@ pub fn ProllyMap.of_pairs(take config: Config<K, V>, pairs: [(K, V)]) -> ProllyM
 
   map.rehash()
   map
-}
-
-// The last of the pairs that has this key, in any spelling.
-pub spec fn last_entry<K: Copy + Owned, V: Copy + Owned>(
-  pairs: [(K, V)],
-  key: K,
-  config: Config<K, V>,
-) -> Entry<K, V>? {
-  (spelling, value) = try pairs.last()
-  if tree.ties(spelling, key, config) { return Entry { key: spelling, value } }
-  last_entry(pairs[..pairs.size - 1], key, config)
 }
 
 pub fn ProllyMap.is_empty(self) -> Bool {
@@ -272,37 +192,6 @@ DifferentConfigs is Shown {
   }
 }
 
-// Both maps are valid, and have the same config.
-pub spec fn ProllyMap.goes_with(self, other: ProllyMap<K, V>) -> Bool {
-  @is_valid() and other.is_valid() and identical(@config, other.config)
-}
-
-// No digest in this map is also in the other for different contents.
-pub spec fn ProllyMap.never_collides_with(self, other: ProllyMap<K, V>) -> Bool {
-  opaque
-  tree.never_collide(@root, other.root)
-}
-
-// There's one change for each key in the range whose entry differs in `newer`, and they're in
-// order.
-pub spec fn ProllyMap.differs_by(
-  self,
-  changes: [Change<K, V>],
-  newer: ProllyMap<K, V>,
-  range: KeyRange<K>,
-) -> Bool {
-  diffs.changes_ascend(changes, @config)
-    and (every change in changes {
-      range.has(change.key(), @config)
-        and change.is_between(@entry_at(change.key()), newer.entry_at(change.key()))
-    })
-    and every key: K {
-      if range.has(key, @config) and not identical(@entry_at(key), newer.entry_at(key)) {
-        diffs.has_key(changes, key, @config)
-      }
-    }
-}
-
 // Returns an iterator over the changes that turn this map into `newer`, within a range of keys.
 pub fn ProllyMap.diff(
   self,
@@ -381,78 +270,6 @@ pub fn ProllyMap.apply(edit self, changes: [Change<K, V>]) fails Mismatch {
 
   edited.rehash()
   self = edited
-}
-
-// What the last of the changes to a key leaves it with, or else what it has in this map.
-pub spec fn ProllyMap.entry_after(self, changes: [Change<K, V>], key: K) -> Entry<K, V>? {
-  last = changes.last() else return @entry_at(key)
-  if tree.ties(last.key(), key, @config) { return last.after() }
-  @entry_after(changes[..changes.size - 1], key)
-}
-
-// The change at this position starts from what the earlier ones leave its key with, byte for byte.
-pub spec fn ProllyMap.fits(self, changes: [Change<K, V>], at: Int) -> Bool {
-  require 0 <= at < changes.size
-
-  match (@entry_after(changes[..at], changes[at].key()), changes[at].before()) {
-    (some(found), some(named)) => @config.encode_key(found.key) == @config.encode_key(named.key)
-      and @config.encode_value(found.value) == @config.encode_value(named.value)
-    (none, none) => true
-    else => false
-  }
-}
-
-// `apply` accepts a full diff, and ends with the entries of the new map.
-pub proof fn full_diff_applies<K: Copy + Owned, V: Copy + Owned>(
-  older: ProllyMap<K, V>,
-  newer: ProllyMap<K, V>,
-  changes: [Change<K, V>],
-) {
-  require older.goes_with(newer), older.differs_by(changes, newer, KeyRange {})
-  claim every at in 0..changes.size { older.fits(changes, at) }
-  claim every key: K {
-    identical(older.entry_after(changes, key), newer.entry_at(key))
-  }
-
-  // No earlier change has a change's key, so that still has its old entry.
-  prove every at in 0..changes.size { older.fits(changes, at) } by {
-    diff_applies_so_far(older, newer, changes, at, changes[at].key())
-  }
-
-  prove every key: K {
-    identical(older.entry_after(changes, key), newer.entry_at(key))
-  } by {
-    diff_applies_so_far(older, newer, changes, changes.size, key)
-  }
-}
-
-// The three maps that a merge is given.
-pub spec data Sides<K: Copy + Owned, V: Copy + Owned> {
-  base: ProllyMap<K, V>,
-  ours: ProllyMap<K, V>,
-  theirs: ProllyMap<K, V>,
-}
-
-pub spec fn Sides.are_valid(self) -> Bool { @base.goes_with(@ours) and @base.goes_with(@theirs) }
-
-pub spec fn Sides.are_comparable(self) -> Bool {
-  @are_valid()
-    and @base.never_collides_with(@ours)
-    and @base.never_collides_with(@theirs)
-    and @ours.never_collides_with(@theirs)
-}
-
-pub spec fn Sides.conflict_at(self, key: K) -> Conflict<K, V>? {
-  merges.conflict_between(@base.entry_at(key), @ours.entry_at(key), @theirs.entry_at(key))
-}
-
-pub spec fn Sides.unopposed_at(self, key: K) -> Entry<K, V>? {
-  merges.unopposed(@base.entry_at(key), @ours.entry_at(key), @theirs.entry_at(key))
-}
-
-// This map's entry for `key` has the digest of `spelling` with `value`, or neither is there.
-pub spec fn ProllyMap.has_answer(self, key: K, spelling: K, value: V?) -> Bool {
-  merges.is_answer(@root.item_at(key, @config), spelling, value, @config)
 }
 
 // Combines the edits that `ours` and `theirs` have each made since `base`. For each key that they
@@ -588,19 +405,6 @@ pub fn ProllyMap.save<K: Copy + Owned, V: Copy + Owned, S: Store>(self, edit sto
   save_chunk(@root, @config, edit store, edit written)
 }
 
-// The ordering is a proper one, and any map at hand is valid and has this config.
-pub spec fn can_load<K: Copy + Owned, V: Copy + Owned>(
-  config: Config<K, V>,
-  at_hand: ProllyMap<K, V>?,
-) -> Bool {
-  tree.is_order(config)
-    and if at_hand is some(held) {
-      held.is_valid() and identical(held.config, config)
-    } else {
-      true
-    }
-}
-
 // Loads the version that has this digest, for a config that has the standard encoders. `read_block`
 // returns none for a block that the store lacks, and if it fails, so does the load. The chunks that
 // `at_hand` has aren't read, but shared with it.
@@ -641,80 +445,6 @@ pub fn load_with<K: Copy + Owned, V: Copy + Owned, E>(
 
   root = loading.load(config, decoders, digest, read_block, at_hand?.root)
   ProllyMap { digest, size: root.entry_count, config, root }
-}
-
-// These four leave the digests and the size out of date until the next `rehash`.
-fn ProllyMap.set_unhashed(edit self, key: K, item: Item<K, V>?) {
-  claim identical(@config, old @config)
-  claim if (old self).is_sound() and tree.is_fresh(item, @config) { @is_sound() }
-  claim if (old self).is_sound()
-      and tree.is_fresh(item, @config)
-      and tree.is_for(item, key, @config) {
-    @root.is_edit_of(old @root, key, item, @config)
-  }
-
-  _ = match item {
-    some(held) => @put_unhashed(held)
-    none => @remove_unhashed(key)
-  }
-}
-
-fn ProllyMap.put_unhashed(edit self, item: Item<K, V>) -> Item<K, V>? {
-  spec key = item.entry().key
-
-  claim identical(@config, old @config)
-  claim if (old self).is_sound() and item.is_fresh(@config) {
-    @is_sound()
-      and @root.is_edit_of(old @root, key, item, @config)
-      and identical(result, (old @root).item_at(key, @config))
-  }
-
-  // A key that's spelled another way may have another rank, so the old item's cuts go too.
-  replaced = @remove_unhashed(item.entry().key)
-  @insert_unhashed(item)
-  replaced
-}
-
-// The item's key mustn't be in the map already.
-fn ProllyMap.insert_unhashed(edit self, item: Item<K, V>) {
-  spec can_add = (old self).is_sound()
-    and item.is_fresh(old @config)
-    and (old self).item_at(item.entry().key) is none
-
-  claim identical(@config, old @config)
-  claim if can_add {
-    @is_sound() and @root.is_edit_of(old @root, item.entry().key, item, @config)
-  }
-
-  // No search would find such a key again.
-  key = item.entry().key
-  if @config.is_before(key, key) {
-    panic("`is_before` has to be strict, like `<` and unlike `<=`")
-  }
-
-  @root.insert(item, @config)
-}
-
-fn ProllyMap.remove_unhashed(edit self, key: K) -> Item<K, V>? {
-  claim identical(@config, old @config)
-  claim if (old self).is_sound() {
-    @is_sound()
-      and @root.is_edit_of(old @root, key, none, @config)
-      and identical(result, (old @root).item_at(key, @config))
-  }
-
-  proof if @is_sound() { tree.spelling_is_ignored(@root, key, @config) }
-  item: Item<K, V> = try @root.find(key, @config)
-  @root.remove(key, @config)
-  item
-}
-
-fn ProllyMap.rehash(edit self) {
-  claim identical(@config, old @config)
-  claim if (old self).is_sound() { @is_valid() and @root.searches_like(old @root, @config) }
-
-  @digest = @root.rehash(@config)
-  @size = @root.entry_count
 }
 
 // A leaf is at level 0, and its size counts its entries. A branch's counts its children.

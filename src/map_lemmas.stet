@@ -1,6 +1,64 @@
-// Lemmas for the claims on a map's calls.
+// Lemmas for the claims on a map's calls. A caller's own proofs may use the public ones.
 
 part of prolly
+
+// `entries` lists just what lookups find, once each and in key order, and `size` counts them.
+pub proof fn entries_are_the_contents<K: Copy + Owned, V: Copy + Owned>(map: ProllyMap<K, V>) {
+  spec entries = map.entries()
+
+  require map.is_valid()
+
+  claim map.size == entries.size
+  claim every j in 0..entries.size {
+    every i in 0..j { map.config.is_before(entries[i].key, entries[j].key) }
+  }
+
+  claim every entry in entries { identical(map.entry_at(entry.key), some(entry)) }
+  claim every key: K {
+    if map.entry_at(key) is some(found) {
+      any entry in entries { identical(entry, found) }
+    }
+  }
+
+  tree.items_are_the_contents(map.root, map.config)
+  tree.count_is_right(map.root, map.config)
+}
+
+// History independence: maps with the same config and entries have the same chunks and root digest.
+pub proof fn same_entries_same_tree<K: Copy + Owned, V: Copy + Owned>(
+  a: ProllyMap<K, V>,
+  b: ProllyMap<K, V>,
+) {
+  require a.is_valid(), b.is_valid(), identical(a.config, b.config)
+  require every key: K { identical(a.entry_at(key), b.entry_at(key)) }
+  claim a.digest == b.digest and a.root.has_chunks_of(b.root)
+
+  tree.canonical_trees_match(a.root, b.root, a.config)
+}
+
+// `apply` accepts a full diff, and ends with the entries of the new map.
+pub proof fn full_diff_applies<K: Copy + Owned, V: Copy + Owned>(
+  older: ProllyMap<K, V>,
+  newer: ProllyMap<K, V>,
+  changes: [Change<K, V>],
+) {
+  require older.goes_with(newer), older.differs_by(changes, newer, KeyRange {})
+  claim every at in 0..changes.size { older.fits(changes, at) }
+  claim every key: K {
+    identical(older.entry_after(changes, key), newer.entry_at(key))
+  }
+
+  // No earlier change has a change's key, so that still has its old entry.
+  prove every at in 0..changes.size { older.fits(changes, at) } by {
+    diff_applies_so_far(older, newer, changes, at, changes[at].key())
+  }
+
+  prove every key: K {
+    identical(older.entry_after(changes, key), newer.entry_at(key))
+  } by {
+    diff_applies_so_far(older, newer, changes, changes.size, key)
+  }
+}
 
 proof fn comparing_entries_gives_the_diff<K: Copy + Owned, V: Copy + Owned>(
   older: ProllyMap<K, V>,
