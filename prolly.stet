@@ -3,7 +3,7 @@
 
 pub module
 
-part src/batches, src/map_lemmas, src/map_terms, src/saving
+part src/batches, src/map_lemmas, src/map_terms, src/replay, src/replay_terms, src/saving
 
 import bytes { Anywhere, Bytes }
 import ./src/blocks
@@ -310,90 +310,14 @@ pub fn merge<K: Copy + Owned, V: Copy + Owned, E>(
 
   if base.config != ours.config or base.config != theirs.config { fail DifferentConfigs {} }
 
-  // The chunks of `kept` go into the result without being read. The keys to settle are those on
-  // which `replayed` differs from `near`, and each is looked up in `far`.
-  plan = merges.plan(base.root, ours.root, theirs.root, base.config)
-  (kept, replayed) = if plan.replays_ours { (theirs, ours) } else { (ours, theirs) }
-  (near, far) = if plan.diffs_the_sides { (kept, base) } else { (base, kept) }
-  proof if sides.are_valid() { replay_can_start(sides, plan, near, replayed) }
-  prove if sides.are_valid() { far.root.is_sound(base.config) }
-  proof if sides.are_valid() { kept_side_is_sound(sides, plan, kept) }
-  prove if sides.are_valid() { near.root.is_sound(base.config) }
-  prove if sides.are_valid() { replayed.root.is_sound(base.config) }
-  var merged = copy kept
-  var changes = diffs.between(near.root, replayed.root, base.config, KeyRange {})
-  prove if sides.are_valid() { changes.is_valid() }
-  prove if sides.are_comparable() { changes.is_exact() }
-  proof if sides.are_comparable() { replay_starts(sides, plan, changes.remaining()) }
-  spec var pending = changes.remaining()
-  while diffs.next_items(edit changes) is some((before, after)) {
-    invariant if sides.are_valid() {
-      identical(merged.config, base.config) and changes.goes_by(base.config)
-    }
-
-    invariant if sides.are_valid() { merged.is_sound() and changes.is_valid() }
-    invariant if sides.are_comparable() {
-      changes.is_exact() and identical(pending, changes.remaining())
-    }
-
-    invariant if sides.are_comparable() { sides.is_under_way(merged, plan, pending) }
-    invariant if sides.are_comparable() {
-      every each: K {
-        if sides.conflict_at(each) is some(conflict)
-            and not diffs.has_key(pending, each, base.config) {
-          merges.answer_to(conflict, resolve) is some(answer)
-            and merged.has_answer(each, conflict.key, answer)
-        }
-      }
-    }
-
-    prove if sides.are_valid() { tree.is_fresh(before, base.config) }
-    key = (after else before else panic("a change has an item")).entry().key
-    found = far.root.find(key, base.config)
-    prove if sides.are_valid() { identical(found, far.root.item_at(key, base.config)) }
-    (original, other) = if plan.diffs_the_sides { (found, before) } else { (before, found) }
-    prove if sides.are_valid() {
-      tree.is_fresh(other, base.config) and tree.is_fresh(after, base.config)
-    }
-
-    (our_item, their_item) = if plan.replays_ours { (after, other) } else { (other, after) }
-    proof if sides.are_comparable() {
-      prove identical(key, pending[0].key())
-      change_has_the_items(sides, plan, merged, pending, original, our_item, their_item)
-    }
-
-    settled = merges.settle(original, our_item, their_item, base.config, resolve)
-    prove if sides.are_valid() { tree.is_fresh(settled, base.config) }
-    spec earlier = merged
-    prove if sides.are_valid() { merged.is_sound() and tree.is_fresh(settled, merged.config) }
-    prove if sides.are_comparable() { tree.is_for(settled, key, merged.config) }
-    if settled?.digest != other?.digest {
-      merged.set_unhashed(key, settled)
-      prove if sides.are_valid() { merged.is_sound() }
-      prove if sides.are_comparable() {
-        merged.root.is_edit_of(earlier.root, key, settled, earlier.config)
-      }
-    }
-
-    proof if sides.are_comparable() {
-      replay_goes_on(sides, plan, earlier, merged, pending, settled)
-    }
-
-    spec pending = changes.remaining()
+  var replay = Replay.new(base, ours, theirs)
+  while replay.settle_next_key(base, ours, theirs, resolve) {
+    invariant if sides.are_valid() { replay.is_sound(base.config) }
+    invariant if sides.are_comparable() { replay.is_on_course(sides) }
+    invariant if sides.are_comparable() { replay.has_answers(sides, resolve) }
   }
 
-  spec unhashed = merged
-  merged.rehash()
-  prove if sides.are_valid() {
-    every each: K {
-      identical(
-        merged.root.item_at(each, merged.config),
-        unhashed.root.item_at(each, unhashed.config),
-      )
-    }
-  }
-
-  merged
+  replay.finish()
 }
 
 // Writes the chunks that the store lacks, each as a block under its digest. The map's digest then
