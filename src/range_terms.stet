@@ -46,6 +46,50 @@ spec fn Chunk.differs_only_in(
     }
 }
 
+// Once a branch has lost its cuts in the range, all that's left of the range is in the child
+// `first`.
+proof fn range_is_left_in_one_child<K: Copy + Owned, V: Copy + Owned>(
+  whole: Chunk<K, V>,
+  joined: Chunk<K, V>,
+  first: Int,
+  last: Int,
+  range: KeyRange<K>,
+  config: Config<K, V>,
+) {
+  spec (cuts, children) = (whole.cuts(), whole.children())
+
+  require whole.is_ordered(config),
+    whole.level > 0,
+    joined.level == whole.level,
+    joined.body is :branch(_, _)
+  require 0 <= first <= cuts.size, 0 <= last <= cuts.size
+  require every i in 0..cuts.size { range.starts_after(cuts[i], config) == (i < first) }
+  require every i in first..cuts.size { range.ends_before(cuts[i], config) == (i >= last) }
+  require if first < last {
+    identical(joined.cuts(), cuts[..first] + cuts[last..])
+      and joined.children().size == joined.cuts().size + 1
+      and identical(
+        joined.children(),
+        children[..first] + [joined.children()[first]] + children[last + 1..],
+      )
+      and joined.children()[first].is_join_of(children[first], cuts[first], children[last], config)
+  } else {
+    identical(joined.body, whole.body)
+  }
+
+  claim joined.differs_only_in(range, whole, config)
+  claim every key: K {
+    if range.has(key, config) {
+      cut_slot(joined.cuts(), key, config) == first
+        and (first == joined.cuts().size or config.is_before(key, joined.cuts()[first]))
+    }
+  }
+}
+
+spec fn Chunk.cuts(self) -> [K] {
+  if @body is :branch(cuts, _) { cuts } else { [] }
+}
+
 proof fn starts_after_earlier<K: Copy + Owned, V: Copy + Owned>(
   chunk: Chunk<K, V>,
   edge: K,

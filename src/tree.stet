@@ -288,9 +288,7 @@ fn Chunk.remove_range_below(edit self, range: KeyRange<K>, config: Config<K, V>)
       if first < last { remove_cuts(edit cuts, edit children, first, last, config) }
       proof if (old self).is_ordered(config) {
         spec joined = Chunk<K, V> { level: old @level, body: :branch(cuts, children) }
-        prove joined.differs_only_in(range, old self, config)
-        prove every i in 0..first { range.starts_after(cuts[i], config) }
-        prove every i in first..cuts.size { range.ends_before(cuts[i], config) }
+        range_is_left_in_one_child(old self, joined, first, last, range, config)
       }
 
       // allow(may-not-terminate): each call is a level lower, and no rank is above 64.
