@@ -11,8 +11,8 @@ for number in $(seq "$(grep -c '^```stet' "$package/README.md")"); do
   cat "$folder/printed" >> "$folder/all"
 done
 
-printf '%s\n' 'egg 6' 'tea 5' true 'dropped 3, kept 3' true '1 change' 'buy tea' 'read 3 of 70 blocks' \
-  | diff - "$folder/all"
+printf '%s\n' '120 false' 'dropped 3 of 6' docs/a src0 'removed jam; tea went from 2 to 3' true \
+  'egg 6' 'tea 5' true 'buy tea' 'read 3 of 70 blocks' true '1 change' | diff - "$folder/all"
 
 # Records with a Set and a Map go through the package's own reader, which no example above reaches.
 cat > src/main.stet <<'END'

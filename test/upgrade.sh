@@ -7,10 +7,11 @@ if ! git cat-file -e "$earlier^{commit}" 2> /dev/null; then
 fi
 
 . test/helpers/project.sh
+merging=3  # This example in README.md only makes calls that the earlier version had.
 mkdir "$folder/earlier"
 git -C "$package" archive $earlier | tar -x -C "$folder/earlier"
 add_package "$folder/earlier"
-use_example 1
+use_example $merging
 printf '%s\n' 'egg 6' 'tea 5' true | expect_output
 
 # This program never saves or loads, so an upgrade mustn't change what Stet has recorded of it.
@@ -36,5 +37,5 @@ ls -R saved | diff "$folder/recorded" -
 echo 1 | expect_output
 
 rm -r saved
-use_example 1
+use_example $merging
 printf '%s\n' 'egg 6' 'tea 5' true | expect_output

@@ -1,4 +1,4 @@
-// The rare values that README.md lists as limits. Each saves with no error.
+// The rare values and the changes of type that README.md lists as limits. Each saves with no error.
 import bytes { Bytes }
 import json
 import prolly { Config, ProllyMap }
