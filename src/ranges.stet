@@ -37,6 +37,7 @@ internal fn KeyRange.find_ends<K, V, T>(
   config: Config<K, V>,
 ) -> (Size, Size) {
   first = sorted.partition_point(each => @starts_after(key_of(each), config))
+  if @high is :unbounded { return (first, sorted.size) }
 
   // Starting one early is enough to show a backward range, so that a scan of one can stop.
   start = max(first - 1, 0)
