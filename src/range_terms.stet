@@ -56,38 +56,40 @@ proof fn range_is_left_in_one_child<K: Copy + Owned, V: Copy + Owned>(
   range: KeyRange<K>,
   config: Config<K, V>,
 ) {
-  spec (cuts, children) = (whole.cuts(), whole.children())
-
-  require whole.is_ordered(config),
-    whole.level > 0,
-    joined.level == whole.level,
-    joined.body is :branch(_, _)
-  require 0 <= first <= cuts.size, 0 <= last <= cuts.size
-  require every i in 0..cuts.size { range.starts_after(cuts[i], config) == (i < first) }
-  require every i in first..cuts.size { range.ends_before(cuts[i], config) == (i >= last) }
+  require whole.is_ordered(config), joined.level == whole.level
+  require whole.body is :branch(cuts, _) and are_range_ends(cuts, first, last, range, config)
   require if first < last {
-    identical(joined.cuts(), cuts[..first] + cuts[last..])
-      and joined.children().size == joined.cuts().size + 1
-      and identical(
-        joined.children(),
-        children[..first] + [joined.children()[first]] + children[last + 1..],
-      )
-      and joined.children()[first].is_join_of(children[first], cuts[first], children[last], config)
+    whole.body is :branch(cuts, children)
+      and joined.body is :branch(cuts_left, left)
+      and identical(cuts_left.value, cuts[..first] + cuts[last..])
+      and left.size == cuts_left.size + 1
+      and identical(left.value, children[..first] + [left[first]] + children[last + 1..])
+      and left[first].is_join_of(children[first], cuts[first], children[last], config)
   } else {
     identical(joined.body, whole.body)
   }
 
   claim joined.differs_only_in(range, whole, config)
-  claim every key: K {
-    if range.has(key, config) {
-      cut_slot(joined.cuts(), key, config) == first
-        and (first == joined.cuts().size or config.is_before(key, joined.cuts()[first]))
-    }
-  }
+  claim joined.body is :branch(cuts, _) and are_range_ends(cuts, first, first, range, config)
 }
 
-spec fn Chunk.cuts(self) -> [K] {
-  if @body is :branch(cuts, _) { cuts } else { [] }
+// The cuts from `first` up to `last` are in the range, and the others are on either side of it.
+spec fn are_range_ends<K: Copy + Owned, V: Copy + Owned>(
+  cuts: [K],
+  first: Int,
+  last: Int,
+  range: KeyRange<K>,
+  config: Config<K, V>,
+) -> Bool {
+  end = max(first, last)
+  0 <= first <= end <= cuts.size and every key: K {
+    if range.has(key, config) {
+      (first == 0 or config.is_before(cuts[first - 1], key))
+        and (end == cuts.size or config.is_before(key, cuts[end]))
+    } else {
+      first == end or config.is_before(key, cuts[first]) or config.is_before(cuts[end - 1], key)
+    }
+  }
 }
 
 proof fn starts_after_earlier<K: Copy + Owned, V: Copy + Owned>(
